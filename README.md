@@ -1,0 +1,3 @@
+# The Family Sled
+
+A dice game across generations, for three to five players, served over TCP.
