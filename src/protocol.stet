@@ -2,15 +2,37 @@
 import ./names { Name }
 import ./refusal { Refusal }
 
-pub type Request = new_table(family: Name) | quit
+pub type Request = sit(SeatRequest) | command(Command) | quit
+
+// The ways to get a seat.
+pub type SeatRequest =
+  | new_table(family: Name)
+  | join(code: Text, family: Name)
+  | resume(code: Text, key: Text)
+
+// What a seated player can change.
+pub type Command = say(message: Text) | leave
 
 // Returns none for a blank line.
 pub fn parse(line: [u8]) -> Request? {
   text = line.utf8() else fail Refusal("that isn't UTF-8 text.")
   match text.lower_ascii().words().list()[..] {
     [] => none
-    ["new", family] => :new_table(names.parse(family))
+    ["new", family] => :sit(:new_table(names.parse(family)))
+    ["join", code, family] => :sit(:join(code.upper_ascii(), names.parse(family)))
+    ["resume", code, key] => :sit(:resume(code.upper_ascii(), key))
+    ["say", _, ..] => :command(:say(parse_message(text.trim()["say".size..].trim())))
+    ["leave"] => :command(:leave)
     ["quit"] => :quit
     else => fail Refusal("I don't know that command.")
   }
+}
+
+// With a control character, a message could pass for the server's own words.
+fn parse_message(text: Str) -> Text {
+  if text.char_list().any(char => char.is_unsafe_to_print()) {
+    fail Refusal("a message can't have control characters.")
+  }
+
+  text
 }

@@ -1,15 +1,18 @@
 // A room is one table of players. The players' word is "table", which the code keeps for the store.
 import codec
 import sha256
+import server/store
 import ./names { Name }
+import ./protocol { Command }
+import ./refusal { Refusal }
+import ./turn { Turn }
+
+const max_seats = 5
 
 // What a player's connection holds, to show which seat is theirs.
 pub data Ticket { code: Text, key_hash: [u8; 32] }
 
 pub fn Ticket.new(code: Str, key: Str) -> Ticket { Ticket { code, key_hash: sha256.sha256(key) } }
-
-pub data Seat { family: Name, key_hash: [u8; 32] }
-pub data Room { seats: List<Seat> = [] }
 
 // Codes are read aloud, and with no vowels they don't spell words.
 const code_letters = "BCDFGHJKLMNPQRSTVWXZ"
@@ -24,3 +27,44 @@ pub fn new_code() -> Text {
 }
 
 pub fn new_key() -> Text { codec.hex(Random.bytes(16)) }
+
+data Seat { family: Name, key_hash: [u8; 32] }
+
+pub type Room {
+  seats: List<Seat> = [],
+  pub news_count: Int = 0,  // How many lines of news it has ever had.
+} where seats.size <= max_seats
+
+pub Room is store.Row
+
+pub fn Room.new() -> Room { Room {} }
+
+pub fn Room.families(self) -> List<Name> { @seats.map(seat => seat.family) }
+
+pub fn Room.family_with(self, ticket: Ticket) -> Name? {
+  @seats.first_where(seat => seat.key_hash == ticket.key_hash)?.family
+}
+
+pub fn Room.join(edit self, family: Name, ticket: Ticket, edit turn: Turn) {
+  if @seats.size >= max_seats { fail Refusal("that table is full.") }
+  if @families().has(family) {
+    fail Refusal("that table already has a family called {family}.")
+  }
+
+  @seats.push(Seat { family, key_hash: ticket.key_hash })
+  turn.announce("The {family} family sits down. At the table: {@families().join(", ")}.")
+}
+
+// Runs a command for the family that holds this ticket, and returns what only they are told.
+pub fn Room.run(edit self, ticket: Ticket, command: Command, edit turn: Turn) -> List<Text> {
+  family = @family_with(ticket) else fail Refusal("you no longer have a seat.")
+  match command {
+    :say(message) => turn.announce("[{family}] {message}")
+    :leave => {
+      @seats.retain(seat => seat.family != family)
+      turn.announce("The {family} family leaves the table.")
+    }
+  }
+
+  []
+}

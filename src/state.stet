@@ -2,12 +2,18 @@
 import server/saved_state
 import server/store
 import ./names { Name }
+import ./protocol { Command }
 import ./refusal { Refusal }
-import ./rooms { Room, Seat, Ticket }
+import ./rooms { Room, Ticket }
+import ./turn { Turn }
 
 const max_rooms = 1_000
+const max_news_lines = 500  // For each room. The longest announcement is much shorter than this.
 
-pub type State { rooms: store.Table<Text, Room> = store.Table(max_rows: max_rooms) }
+pub type State {
+  pub readonly rooms: store.Table<Text, Room> = store.Table(max_rows: max_rooms),
+  news: store.Table<(Text, Int), Text> = store.Table(),  // By the room's code, and then in order.
+}
 
 pub State is store.Tables
 
@@ -17,14 +23,53 @@ pub State is saved_state.Stored {
   fn rules(_before: State, _after: State, edit _tx: saved_state.Tx) {}
 }
 
-// Opens a room with its first player, and returns their ticket.
-pub fn State.open_room(edit self, family: Name, key: Str) -> Ticket {
+// Opens an empty room, and returns its code.
+pub fn State.open_room(edit self) -> Text {
   if @rooms.size() >= max_rooms { fail Refusal("every table is in use. Try again later.") }
 
   var code = rooms.new_code()
   while @rooms.has(code) { code = rooms.new_code() }
 
-  ticket = Ticket(code, key)
-  @rooms.insert(code, Room { seats: [Seat { family, key_hash: ticket.key_hash }] })
-  ticket
+  @rooms.insert(code, Room())
+  code
+}
+
+pub fn State.join(edit self, family: Name, ticket: Ticket) {
+  var room = @room(ticket.code), turn = Turn()
+  room.join(family, ticket, edit turn)
+  @save_room(ticket.code, room, turn.news)
+}
+
+// Returns the lines that only this player is told.
+pub fn State.run(edit self, ticket: Ticket, command: Command) -> List<Text> {
+  var room = @room(ticket.code), turn = Turn()
+  reply = room.run(ticket, command, edit turn)
+  @save_room(ticket.code, room, turn.news)
+  reply
+}
+
+pub fn State.room(self, code: Str) -> Room {
+  @rooms.get(code) else fail Refusal("there's no table with that code.")
+}
+
+fn State.save_room(edit self, code: Str, take room: Room, news: [Text]) {
+  if room.families().is_empty() { return @remove_room(code) }
+
+  for line in news {
+    @news.insert((code, room.news_count), line)
+    @news.remove((code, room.news_count - max_news_lines))
+    room.news_count += 1
+  }
+
+  @rooms.put(code, room)
+}
+
+fn State.remove_room(edit self, code: Str) {
+  @rooms.remove(code)
+  for key in @news.all().under(code).keys() { @news.remove(key) }
+}
+
+// Returns a room's news from line number `first` on, as far back as it's kept.
+pub fn State.news_from(self, code: Str, first: Int) -> List<Text> {
+  @news.all().under(code).from((code, first)).values()
 }

@@ -5,7 +5,8 @@ import server/listener
 import server/rules
 import ./protocol { Request }
 import ./refusal { Refusal }
-import ./rooms
+import ./rooms { Ticket }
+import ./sessions { Session }
 import ./state { database }
 
 const max_line_size = 400
@@ -18,34 +19,81 @@ pub const options: listener.Options = listener.Options {
 
 const welcome = """
   THE FAMILY SLED
-  Type `new FAMILY` to open a table.
+  Type `new FAMILY` to open a table, or `join CODE FAMILY` to sit at a friend's.
   """
 
 pub fn handle_connection(edit connection: listener.Connection) {
-  connection.send("{welcome}\n")
+  send_lines(edit connection, [welcome])
+  var seat: Session? = none
   loop {
-    connection.mark_idle()
-    line = connection.read_line(max_line_size)
-    reply = {
-      match protocol.parse(line) else continue {
-        :quit => return connection.send("Goodbye.\n")
-        :new_table(family) => {
-          key = rooms.new_key()
-          ticket = database.change(rules.no_caller(), (state, _) => state.open_room(family, key))
-          "You are the {family} family, at table {ticket.code}."
-        }
-      }
-    } catch e {
+    line = next_line(edit connection, edit seat) else continue
+    request = protocol.parse(line) catch refusal {
+      send_lines(edit connection, [apologize(refusal)])
+      continue
+    }
+
+    reply = respond(request else continue, edit seat) catch e {
       match e {
-        Refusal(refusal) => "Sorry, {refusal.reason}"
-        error.Error(failure) => explain_failed_save(failure)
-        listener.EndReason(reason) => fail reason
+        Refusal(refusal) => [apologize(refusal)]
+        error.Error(failure) => [explain_failed_save(failure)]
       }
     }
 
-    connection.send("{reply}\n")
+    send_lines(edit connection, reply)
+    if request is some(:quit) { return }
   }
 }
+
+// Sends a seated player their table's news, and waits for a line. Returns none if there's more to
+// send first.
+fn next_line(edit connection: listener.Connection, edit seat: Session?) -> List<u8>? {
+  edit session = seat else {
+    connection.idle_timeout = options.idle_timeout
+    connection.mark_idle()
+    return connection.read_line(max_line_size)
+  }
+
+  unseen = session.catch_up(database.state()) else {
+    seat = none
+    send_lines(edit connection, ["You are no longer at a table."])
+    return none
+  }
+
+  send_lines(edit connection, unseen)
+  news = database.watch(state => session.is_behind(state)) catch _ {
+    fail listener.EndReason.aborted
+  }
+
+  connection.idle_timeout = forever  // A player may wait a long time for the others.
+  connection.mark_idle()
+  connection.read_line_or(max_line_size, news.key, () => news.is_due())
+}
+
+fn respond(request: Request, edit seat: Session?) -> List<Text> {
+  match request {
+    :quit => ["Goodbye."]
+    :sit(wanted) => {
+      if seat is not none { fail Refusal("you're already at a table.") }
+      (new_session, greeting) = sessions.sit(wanted)
+      seat = new_session
+      greeting
+    }
+    :command(command) => {
+      ticket = ticket_of(seat)
+      database.change(rules.no_caller(), (state, _) => state.run(ticket, command))
+    }
+  }
+}
+
+fn ticket_of(seat: Session?) -> Ticket {
+  seat?.ticket else fail Refusal("you need a seat first. Type `new FAMILY` or `join CODE FAMILY`.")
+}
+
+fn send_lines(edit connection: listener.Connection, lines: [Text]) {
+  if not lines.is_empty() { connection.send("{lines.join("\n")}\n") }
+}
+
+fn apologize(refusal: Refusal) -> Text { "Sorry, {refusal.reason}" }
 
 fn explain_failed_save(failure: error.Error) -> Text {
   Log.line("can't save a change: {failure}")
@@ -58,6 +106,7 @@ pub fn send_goodbye(socket: net.Conn, reason: listener.EndReason) {
     :full => _ = Net.write(socket, "The server is full. Try again later.\n")
     :idle => _ = Net.write(socket, "You've been quiet for a long time. Goodbye.\n")
     :draining => _ = Net.write(socket, "The server is stopping. Your game is saved.\n")
-    :too_long | :stopped(_) | :closed | :aborted => {}
+    :too_long => _ = Net.write(socket, "That line is too long. Goodbye.\n")
+    :stopped(_) | :closed | :aborted => {}
   }
 }

@@ -1,0 +1,8 @@
+expect parse(each("", " \t")) is none
+expect parse("  JOIN bcdfgh alder ") == :sit(:join("BCDFGH", "Alder"))
+expect parse(" Say  Hej då, Alder! ") == :command(:say("Hej då, Alder!"))
+expect parse(each("say a\rb", "say \u{1b}[2J", "say", "new", "new a b")) fails Refusal { .. }
+
+test "any line is parsed or refused" (line: List<u8>) {
+  _ = parse(line) catch _ { none }
+}

@@ -1,0 +1,63 @@
+// A connection's place at a table: whose seat it has, and how much it has been shown.
+import server/rules
+import ./names { Name }
+import ./protocol { SeatRequest }
+import ./refusal { Refusal }
+import ./rooms { Ticket }
+import ./state { database, State }
+
+pub type Session { pub readonly ticket: Ticket, news_shown: Int }
+
+// Finds or makes a seat. Returns its session, and the lines that greet the player.
+pub fn sit(request: SeatRequest) -> (Session, List<Text>) {
+  match request {
+    :new_table(family) => take_new_seat(none, family)
+    :join(code, family) => take_new_seat(code, family)
+    :resume(code, key) => {
+      ticket = Ticket(code, key)
+      room = database.state().room(code)
+      family = room.family_with(ticket) else fail Refusal("that key doesn't fit that table.")
+      (Session { ticket, news_shown: room.news_count }, ["Welcome back, {family} family."])
+    }
+  }
+}
+
+// With no code, the seat is at a new table.
+fn take_new_seat(wanted_code: Text?, family: Name) -> (Session, List<Text>) {
+  key = rooms.new_key()
+  session = database.change(rules.no_caller(), (state, _) => {
+    ticket = Ticket(wanted_code else state.open_room(), key)
+    news_shown = state.room(ticket.code).news_count
+    state.join(family, ticket)
+    Session { ticket, news_shown }
+  })
+
+  code = session.ticket.code
+  (
+    session,
+    [
+      "You are the {family} family. Friends can sit with you by typing: join {code} FAMILY",
+      "Keep this line secret. It gets your seat back if you're cut off:",
+      "  resume {code} {key}",
+    ],
+  )
+}
+
+pub fn Session.is_behind(self, state: State) -> Bool {
+  state.rooms.read(@ticket.code, room => room.news_count) != @news_shown
+}
+
+// Returns what the player has yet to see, or none if the seat is gone.
+pub fn Session.catch_up(edit self, state: State) -> List<Text>? {
+  room = try state.rooms.get(@ticket.code)
+  _ = try room.family_with(@ticket)
+
+  var lines = state.news_from(@ticket.code, @news_shown)
+  missed = room.news_count - @news_shown - lines.size
+  if missed > 0 {
+    lines.insert(0, "(You fell behind, and missed {missed} lines.)")
+  }
+
+  @news_shown = room.news_count
+  lines
+}
