@@ -1,0 +1,139 @@
+// One sled: its parts, who has it, and everything that has happened to it. Other modules can't
+// write its fields, so they can't change it without its story saying so.
+import arrays
+import server/store
+import ./names { Name }
+
+pub const broken_wear = 5
+
+pub type Wear = Int where 0 <= it <= broken_wear
+
+pub table Slot | title: Str {
+  left         | "left runner"
+  right        | "right runner"
+  front        | "front slat"
+  back         | "back slat"
+}
+
+// `original_of` is the sled that was built with this part. It's none for a replacement.
+pub data Part { original_of: Name?, wear: Wear = 0 }
+
+pub fn Part.is_broken(self) -> Bool { @wear == broken_wear }
+
+// A sled has exactly one owner, or sits in one attic.
+pub type Keeper = owner(name: Name, family: Name) | attic(family: Name)
+
+pub fn Keeper.family(self) -> Name {
+  match self {
+    :owner(_, family) | :attic(family) => family
+  }
+}
+
+// How a sled came to its keeper.
+pub type Passage =
+  | built
+  | gift
+  | by_will(from_parent: Bool)
+  | by_kinship(from_parent: Bool)
+  | by_marriage(spouse: Name)
+  | put_away
+  | fetched
+
+pub type Event =
+  | passed(to: Keeper, how: Passage)
+  | raced(rider: Name, place: Int)
+  | broke(slot: Slot)
+  | mended(slot: Slot)
+  | replaced(slot: Slot)
+  | swapped(slot: Slot, other: Name)
+
+pub data Memory { year: Int, event: Event }
+
+pub type Sled {
+  pub readonly name: Name,
+  pub readonly keeper: Keeper,
+  pub readonly parts: [Part; 4],  // In the order of Slot's cases.
+  pub readonly story: List<Memory>,
+}
+  // Whoever has the sled is in its story, and the story only grows. So it remembers every owner.
+  claim @story.any(memory => memory.event is :passed(to, _) and to == @keeper)
+  claim every method { continues(old self, self) }
+
+pub Sled is store.Row
+
+// Returns true if `later` is the same sled, with nothing in its story changed or dropped.
+pub fn continues(earlier: Sled, later: Sled) -> Bool {
+  later.name == earlier.name
+    and later.story.size >= earlier.story.size
+    and later.story[..earlier.story.size] == earlier.story
+}
+
+pub fn Sled.new(name: Name, keeper: Keeper, year: Int) -> Sled {
+  Sled {
+    name,
+    keeper,
+    parts: arrays.map([0; 4], _ => Part { original_of: name }),
+    story: [Memory { year, event: :passed(keeper, :built) }],
+  }
+}
+
+pub fn Sled.part(self, slot: Slot) -> Part { @parts[Int(slot)] }
+
+pub fn Sled.is_original(self, slot: Slot) -> Bool { @part(slot).original_of == @name }
+
+pub fn Sled.broken_slots(self) -> List<Slot> { Slot.all.filter(slot => @part(slot).is_broken()) }
+
+pub fn Sled.owner(self) -> Name? {
+  if @keeper is :owner(name, _) { name } else { none }
+}
+
+pub fn Sled.pass_to(edit self, keeper: Keeper, how: Passage, year: Int) {
+  claim @keeper == keeper and @parts == old @parts
+
+  @keeper = keeper
+  @story.push(Memory { year, event: :passed(keeper, how) })
+}
+
+pub fn Sled.record_race(edit self, rider: Name, place: Int, year: Int) {
+  @story.push(Memory { year, event: :raced(rider, place) })
+}
+
+// Adds one wear to a part. A part that has broken can't get any worse.
+pub fn Sled.knock(edit self, slot: Slot, year: Int) {
+  if @part(slot).is_broken() { return }
+  @parts[Int(slot)].wear += 1
+  if @part(slot).is_broken() { @story.push(Memory { year, event: :broke(slot) }) }
+}
+
+pub fn Sled.mend(edit self, slot: Slot, year: Int) {
+  require 0 < @part(slot).wear < broken_wear
+
+  @parts[Int(slot)].wear -= 1
+  @story.push(Memory { year, event: :mended(slot) })
+}
+
+// The old part is gone for good.
+pub fn Sled.replace_part(edit self, slot: Slot, year: Int) {
+  @parts[Int(slot)] = Part { original_of: none }
+  @story.push(Memory { year, event: :replaced(slot) })
+}
+
+pub fn swap_parts(edit first: Sled, edit second: Sled, slot: Slot, year: Int) {
+  // Each part arrives exactly as it left, with its wear and its origin, and no other part changes.
+  claim first.part(slot) == (old second).part(slot) and second.part(slot) == (old first).part(slot)
+  claim every other: Slot {
+    if other != slot {
+      first.part(other) == (old first).part(other)
+        and second.part(other) == (old second).part(other)
+    }
+  }
+
+  // Swapping is no way to get rid of wear.
+  claim first.parts.sum(part => part.wear) + second.parts.sum(part => part.wear)
+    == (old first).parts.sum(part => part.wear) + (old second).parts.sum(part => part.wear)
+  claim continues(old first, first) and continues(old second, second)
+
+  swap(edit first.parts[Int(slot)], edit second.parts[Int(slot)])
+  first.story.push(Memory { year, event: :swapped(slot, second.name) })
+  second.story.push(Memory { year, event: :swapped(slot, first.name) })
+}
