@@ -1,0 +1,32 @@
+test "wear and weight change how a sled handles" {
+  var sled = Sled("Comet", :attic("Alder"), 1900)
+  expect handling(:ice, sled, 10) == Handling { limit: 14, speed: 0 }
+  expect handling(:ice, sled, 11) == Handling { limit: 13, speed: 1 }
+
+  for slot in [Slot.left, :left, :left, :right, :front, :back, :back] { sled.knock(slot, 1901) }
+  expect handling(:ice, sled, 10) == Handling { limit: 13, speed: -2 }
+}
+
+test "a throw may reach the limit, and its fives and sixes wear the sled even in a spill" {
+  tired = Handling { limit: 13, speed: -2 }
+  expect run(:ice, tired, [6, 5, 2])
+    == Run { yards: 11, has_spilled: false, knocks: [:right, :left] }
+  expect run(:bumps, tired, [6, 5, 3])
+    == Run { yards: 0, has_spilled: true, knocks: [:back, :front] }
+  expect run(:ice, tired, [1]) == Run { yards: 0, has_spilled: false, knocks: [] }
+}
+
+test "the odds that players are shown" {
+  handling = Handling { limit: 11, speed: 0 }
+  expect spill_percent(handling, 1) == 0
+  expect spill_percent(handling, 2) == 3   // 1 in 36
+  expect spill_percent(handling, 3) == 38  // 81 in 216
+  expect spill_percent(handling, 4) == 76  // 986 in 1,296
+}
+
+expect [30, 12, 30, 0].map(yards => place_of(yards, [30, 12, 30, 0])) == [1, 3, 1, 4]
+
+test "a hill has three different stretches" (seed: Int) {
+  var dice = random.new(seed)
+  expect Set.of(random_hill(edit dice)).size == 3
+}
