@@ -1,4 +1,5 @@
 // Families, people and sleds are known by their names, so that players can type them.
+import random
 import ./refusal { Refusal }
 
 pub type Name = Text where is_name(it)
@@ -19,3 +20,29 @@ pub fn parse(word: Str) -> Name {
 
 expect parse("aLDER") == "Alder"
 expect parse(each("", "a", "é", "ab1", "o'neil", "abcdefghijklmnopq")) fails Refusal { .. }
+
+// Each list is longer than the most names that five families can use in a game.
+pub const for_people = """
+  Ada Agnes Aksel Alma Anders Anton Arne Astrid Berit Bjorn Bodil Bruno Carl Cecil Clara Cora
+  Dag Dagny Dora Ebba Edith Edvin Einar Elias Elsa Emil Erik Esther Felix Finn Freja Frida Fritz
+  Gerda Greta Gunnar Gustav Hanna Hans Harald Hedda Helga Henrik Hilda Hugo Ida Inga Ingrid Iris
+  Isak Ivar Jakob Jens Johan Jonas Josef Judit Kai Karin Kasper Kirsten Klaus Knut Lars Leif
+  Lena Linus Lisa Liv Lotte Ludvig Magnus Maja Marta Mats Mina Moritz Nanna Nils Nora Odin Olaf
+  Olga Oskar Otto Paula Peter Petra Pia Ragna Rasmus Rita Rolf Rosa Runa Ruth Saga Selma Signe
+  Sigrid Simon Sonja Stig Sven Tekla Theo Tilda Tor Tove Tyra Ulf Ulla Uno Vera Viggo Viktor
+  Vilma Walter Ylva Yngve
+  """
+
+pub const for_sleds = """
+  Arrow Aurora Badger Biscuit Blizzard Bramble Bullet Cinder Clipper Comet Cricket Dasher
+  Drifter Ember Falcon Firefly Flurry Foxtail Gale Hare Holly Hornet Icicle Juniper Kestrel
+  Lantern Lightning Magpie Marten Meteor Minnow Nutmeg Otter Pepper Pinecone Polaris Robin
+  Rocket Rosebud Skylark Snowdrop Sparrow Swift Teacup Thistle Thunder Walnut Whisper
+  """
+
+pub fn pick(choices: Str, is_taken: fn(Name) -> Bool, edit dice: random.Rng) -> Name {
+  free = choices.words().filter_map(word => Name.of(word)).filter(name => not is_taken(name))
+  dice.choice(free) else panic("there are enough names for a game")
+}
+
+expect each(for_people, for_sleds).words().all(word => is_name(word))

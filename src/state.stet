@@ -35,14 +35,14 @@ pub fn State.open_room(edit self) -> Text {
 }
 
 pub fn State.join(edit self, family: Name, ticket: Ticket) {
-  var room = @room(ticket.code), turn = Turn()
+  var room = @room(ticket.code), turn = new_turn()
   room.join(family, ticket, edit turn)
   @save_room(ticket.code, room, turn.news)
 }
 
 // Returns the lines that only this player is told.
 pub fn State.run(edit self, ticket: Ticket, command: Command) -> List<Text> {
-  var room = @room(ticket.code), turn = Turn()
+  var room = @room(ticket.code), turn = new_turn()
   reply = room.run(ticket, command, edit turn)
   @save_room(ticket.code, room, turn.news)
   reply
@@ -72,4 +72,9 @@ fn State.remove_room(edit self, code: Str) {
 // Returns a room's news from line number `first` on, as far back as it's kept.
 pub fn State.news_from(self, code: Str, first: Int) -> List<Text> {
   @news.all().under(code).from((code, first)).values()
+}
+
+// No seed is saved or used twice, so earlier throws say nothing about the next.
+fn new_turn() -> Turn {
+  Turn(Random.bytes(8).le64(0) else panic("eight bytes were asked for"))
 }

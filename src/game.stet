@@ -1,0 +1,183 @@
+// One game, from the first winter to the last. Nothing here waits or uses a port.
+//
+// A game moves in steps. In each, the families choose at the same time, and the step is settled
+// when the last of them has chosen. A move that's refused may leave the game half changed, so the
+// caller has to discard it.
+part racing
+
+import server/store
+import ./hills { DiceCount, Hill }
+import ./names { Name }
+import ./people { Person, Tree }
+import ./refusal { Refusal }
+import ./sleds { Sled, Slot }
+import ./turn { Turn }
+
+pub const min_families = 3
+pub const max_families = 5
+pub const winters_per_generation = 3
+
+const first_year = 1905
+const starting_coins = 2
+const coins_per_winter = 2
+
+pub data Family { name: Name, coins: Size = starting_coins, ribbons: Int = 0 }
+
+pub type Phase = workshop(Workshop) | race(Race) | over
+
+pub type Move = enter(sled: Name?, rider: Name?) | rest | roll(count: DiceCount)
+
+pub type Game {
+  pub readonly families: List<Family>,
+  pub readonly tree: Tree = Tree(),
+  pub readonly sleds: List<Sled> = [],
+  pub readonly year: Int = first_year,
+  pub readonly phase: Phase = :over,
+  pub readonly step: Int = 0,  // How many steps have been settled.
+} where min_families <= families.size <= max_families
+
+pub Game is store.Row
+
+pub fn Game.new(family_names: [Name], edit turn: Turn) -> Game {
+  var game = Game { families: family_names.map(name => Family { name }) }
+  for name in family_names { game.found_family(name, edit turn) }
+
+  game.open_workshop(edit turn)
+  game
+}
+
+// Every family starts alike: three children, a new sled, and their parent's old one in the attic.
+fn Game.found_family(edit self, family: Name, edit turn: Turn) {
+  founder = @new_person_name(edit turn)
+  @tree.add(Person { name: founder, family, born: first_year - 37 })
+  for age in [11, 9, 7] {
+    name = @new_person_name(edit turn)
+    @tree.add(Person { name, family, born: first_year - age, parents: [founder] })
+  }
+
+  var heirloom = Sled(@new_sled_name(edit turn), :owner(founder, family), first_year - 30)
+  for slot in [Slot.left, :left, :right, :front, :back] { heirloom.knock(slot, first_year - 25) }
+  heirloom.pass_to(:attic(family), :put_away, first_year - 24)
+  @sleds.push(heirloom)
+
+  eldest = @riders_of(family)[0]
+  @sleds.push(Sled(@new_sled_name(edit turn), :owner(eldest.name, family), first_year))
+}
+
+fn Game.new_person_name(self, edit turn: Turn) -> Name {
+  names.pick(names.for_people, name => @tree.find(name) is not none, edit turn.dice)
+}
+
+fn Game.new_sled_name(self, edit turn: Turn) -> Name {
+  names.pick(names.for_sleds, name => @find_sled(name) is not none, edit turn.dice)
+}
+
+// ## Playing
+
+// Returns the lines that only this family is told.
+pub fn Game.play(edit self, family: Name, move: Move, edit turn: Turn) -> List<Text> {
+  if @phase is :over { fail Refusal("the game is over.") }
+  reply: List<Text> = match move {
+    :enter(sled, rider) => @enter_race(family, sled, rider, edit turn)
+    :rest => @rest(family, edit turn)
+    :roll(count) => @choose_dice(family, count)
+  }
+
+  @advance(edit turn)
+  reply
+}
+
+// The families that have yet to choose in this step.
+pub fn Game.awaited(self) -> List<Name> {
+  @families.map(family => family.name).filter(family => @must_choose(family))
+}
+
+pub fn Game.must_choose(self, family: Name) -> Bool {
+  match @phase {
+    :workshop(workshop) => not workshop.ready.has(family)
+    :race(race) => race.racer_of(family) is some(racer) and racer.must_choose()
+    :over => false
+  }
+}
+
+fn Game.advance(edit self, edit turn: Turn) {
+  while @awaited().is_empty() {
+    match @phase {
+      :workshop(workshop) => @start_race(workshop, edit turn)
+      :race(race) => @run_stretch(race, edit turn)
+      :over => return
+    }
+
+    @step += 1
+  }
+}
+
+fn Game.open_workshop(edit self, edit turn: Turn) {
+  for edit family in @families { family.coins += coins_per_winter }
+
+  hill = hills.random_hill(edit turn.dice)
+  @phase = :workshop(Workshop { hill })
+  turn.announce("")
+  turn.announce("=== Winter of {@year} (race {@winter()} of {winters_per_generation}) ===")
+  turn.announce("The course: {hill.map(terrain => terrain.title).join(", then ")}.")
+}
+
+fn Game.end_winter(edit self, edit turn: Turn) {
+  if @winter() == winters_per_generation {
+    @phase = :over
+    return
+  }
+
+  @year += 1
+  for person in @tree.everyone() {
+    if person.can_ride(@year - 1) and not person.can_ride(@year) {
+      turn.announce("{person.name} {person.family} has grown too big to ride.")
+    }
+  }
+
+  @open_workshop(edit turn)
+}
+
+// ## Looking things up
+
+// Counts from 1.
+pub fn Game.winter(self) -> Int { @year - first_year + 1 }
+
+pub fn Game.family(self, name: Name) -> edit Family {
+  @families.first_where(family => family.name == name) else panic("each seat has a family")
+}
+
+// The family's children who are small enough to ride, eldest first.
+pub fn Game.riders_of(self, family: Name) -> List<Person> {
+  @tree.everyone()
+    .filter(person => person.family == family and person.can_ride(@year))
+    .sorted_by(person => person.born)
+}
+
+// This includes the sleds in the family's attic.
+pub fn Game.sleds_of(self, family: Name) -> List<Sled> {
+  @sleds.filter(sled => sled.keeper.family() == family)
+}
+
+fn Game.find_sled(self, name: Name) -> Int? { @sleds.find_where(sled => sled.name == name) }
+
+pub fn Game.sled(self, name: Name) -> edit Sled {
+  @sleds.first_where(sled => sled.name == name) else panic("a sled never leaves the game")
+}
+
+// Every move that names a sled finds it here. Returns its position in `sleds`.
+fn Game.own_sled(self, family: Name, name: Name) -> Int {
+  claim if succeeds {
+    @sleds[result].name == name and @sleds[result].keeper.family() == family
+  }
+
+  at = @find_sled(name) else fail Refusal("there's no sled called {name}.")
+  holder = @sleds[at].keeper.family()
+  if holder != family { fail Refusal("{name} belongs to the {holder} family.") }
+  at
+}
+
+fn Game.own_rider(self, family: Name, name: Name) -> Person {
+  @riders_of(family).first_where(child => child.name == name)
+    else fail Refusal("you have no child called {name} who is small enough to ride.")
+}

@@ -1,0 +1,116 @@
+const three_families: List<Name> = ["Alder", "Birch", "Cedar"]
+
+// A game, with the dice that it's played with and all of its news so far.
+type Table { game: Game, turn: Turn }
+
+fn Table.new(seed: Int = 1, families: [Name] = three_families) -> Table {
+  var turn = Turn(seed)
+  game = Game(families, edit turn)
+  Table { game, turn }
+}
+
+// Returns the reason if the move is refused, and then discards what it did, as the server does.
+fn Table.refusal(edit self, family: Name, move: Move) -> Text? {
+  var draft = copy self
+  _ = draft.game.play(family, move, edit draft.turn) catch refusal { return refusal.reason }
+  self = draft
+  none
+}
+
+fn Table.play(edit self, family: Name, move: Move) { expect @refusal(family, move) is none }
+
+fn Table.everyone_plays(edit self, move: Move) {
+  for family in @game.awaited() { @play(family, move) }
+}
+
+fn Table.has_news(self, words: Str) -> Bool { @turn.news.any(line => line.contains(words)) }
+
+fn Table.heirloom(self, family: Name) -> Name { @game.sleds_of(family)[0].name }
+fn Table.new_sled(self, family: Name) -> Name { @game.sleds_of(family)[1].name }
+
+test "each family starts with three children, a sled for the eldest and another in the attic" {
+  game = Table().game
+  for family in three_families {
+    children = game.riders_of(family)
+    expect children.map(child => child.age(game.year)) == [11, 9, 7]
+    expect game.sleds_of(family).map(sled => sled.keeper)
+      == [:attic(family), :owner(children[0].name, family)]
+    expect game.family(family).coins == 4
+  }
+}
+
+test "a family races only its own sound sled, with its own child" {
+  var table = Table()
+  (mine, attic, theirs) =
+    (table.new_sled("Alder"), table.heirloom("Alder"), table.new_sled("Birch"))
+  their_child = table.game.riders_of("Birch")[0].name
+
+  expect table.refusal("Alder", :enter(theirs, none)) == "{theirs} belongs to the Birch family."
+  expect table.refusal("Alder", :enter(attic, none)) == "{attic} is in the attic."
+  expect table.refusal("Alder", :enter(mine, their_child)) is not none
+  expect table.refusal("Alder", :roll(2)) == "no race is being run."
+
+  for _ in 0..5 { table.game.sled(mine).knock(:front, 1905) }
+  expect table.refusal("Alder", :enter(mine, none)) == "{mine} has a broken front slat."
+  expect table.refusal("Alder", :enter(none, none)) == "none of your sleds is fit to race."
+}
+
+test "a stretch is run when the last racer has chosen, and each chooses once" {
+  var table = Table()
+  table.play("Cedar", :rest)
+  expect table.refusal("Cedar", :enter(none, none)) == "you've already left the workshop."
+  table.everyone_plays(:enter(none, none))
+
+  table.play("Alder", :roll(1))
+  expect table.refusal("Alder", :roll(4)) == "you've already picked up your dice."
+  expect table.refusal("Cedar", :roll(1)) == "you aren't in this race."
+  expect table.game.awaited() == ["Birch"] and not table.has_news("throws")
+
+  table.play("Birch", :roll(1))
+  expect table.game.phase is :race(race) and race.stretch == 1
+}
+
+test "a race gives ribbons by place, and each sled remembers it" (seed: Int) {
+  var table = Table(seed)
+  table.everyone_plays(:enter(none, none))
+  while table.game.phase is :race(_) { table.everyone_plays(:roll(3)) }
+
+  expect table.game.year == 1906 and table.has_news("5 ribbons")
+  for family in table.game.families {
+    memory = table.game.sled(table.new_sled(family.name)).story.last()
+    expect memory?.event is some(:raced(_, place)) and family.ribbons == [5, 3, 2][place - 1]
+  }
+}
+
+test "a five or a six breaks a part that's nearly worn out, which ends the sled's race" (
+  seed: Int,
+) {
+  var table = Table(seed)
+  sled = table.new_sled("Alder")
+  for slot in Slot.all {
+    for _ in 0..4 { table.game.sled(sled).knock(slot, 1905) }
+  }
+
+  table.everyone_plays(:enter(none, none))
+  table.everyone_plays(:roll(4))
+  report = table.turn.news.first_where(line => line.contains("Alder throws")) else panic("no throw")
+  throw = report.words().get(3) else panic("no throw")
+  has_broken = throw.has('5') or throw.has('6')
+
+  expect table.has_news("CRACK! {sled}") == has_broken
+  expect table.game.must_choose("Alder") == not has_broken
+  if has_broken {
+    expect table.refusal("Alder", :roll(1)) == "your sled is out of this race."
+  }
+}
+
+test "an owner who has grown too big lends the sled to the next eldest" {
+  var table = Table()
+  children = table.game.riders_of("Alder")
+  for _ in 0..2 { table.everyone_plays(:rest) }
+
+  expect table.has_news("{children[0].name} Alder has grown too big to ride.")
+  expect table.refusal("Alder", :enter(table.new_sled("Alder"), children[0].name)) is not none
+  table.play("Alder", :enter(none, none))
+  expect table.has_news("{children[1].name} Alder, aged 11, drags")
+}
