@@ -103,7 +103,7 @@ pub fn Game.must_choose(self, family: Name) -> Bool {
 fn Game.advance(edit self, edit turn: Turn) {
   while @awaited().is_empty() {
     match @phase {
-      :workshop(workshop) => @start_race(workshop, edit turn)
+      :workshop(workshop) => @start_race(copy workshop, edit turn)
       :race(race) => @run_stretch(race, edit turn)
       :over => return
     }
@@ -119,7 +119,6 @@ fn Game.open_workshop(edit self, edit turn: Turn) {
   @phase = :workshop(Workshop { hill })
   turn.announce("")
   turn.announce("=== Winter of {@year} (race {@winter()} of {winters_per_generation}) ===")
-  turn.announce("The course: {hill.map(terrain => terrain.title).join(", then ")}.")
 }
 
 fn Game.end_winter(edit self, edit turn: Turn) {

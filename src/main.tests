@@ -92,3 +92,73 @@ test "when three players reach for the last seat at once, one gets it" {
     expect replies.count(reply => reply.contains("that table is full")) == 2
   })
 }
+
+const trio: List<Str> = ["alder", "birch", "cedar"]
+
+// Each of the three sends this line. Returns all that the first of them is then sent.
+fn trio_sends(line: Str) -> Text {
+  seen = trio.map(family => send(family, line))[0] + receive("alder")
+  for family in trio[1..] { _ = receive(family) }
+
+  seen
+}
+
+fn start_game() -> List<Key> {
+  keys = seat(trio)
+  _ = send("alder", "start")
+  for family in trio[1..] { _ = receive(family) }
+
+  keys
+}
+
+test "a game needs three families, and takes no more once it has started" {
+  with_server(() => {
+    code = seat(["alder", "birch"])[0].code
+    expect send("alder", "start") == "Sorry, it takes at least 3 families.\n"
+    expect send("alder", "race") == "Sorry, the game hasn't started.\n"
+    _ = send("cedar", "join {code} cedar")
+    expect send("birch", "start").contains("=== Winter of 1905")
+    expect receive("cedar").contains("\n> race")
+    expect send("alder", "start").contains("Sorry, the game has already started.")
+    expect send("dahl", "join {code} dahl")
+      .contains("Sorry, that table's game has already started.")
+  })
+}
+
+test "each player is asked for their move, and told who is holding things up" {
+  with_server(() => {
+    _ = start_game()
+    expect trio_sends("race").ends_with("> roll 1, 2, 3 or 4.\n")
+    expect send("alder", "roll 2").ends_with("picks up 2 dice.\nWaiting for Birch, Cedar.\n")
+    expect receive("birch") == ""
+    expect send("birch", "look").ends_with("> roll 1, 2, 3 or 4.\n")
+    expect send("birch", "families").contains("The Cedar family: 4 coins, 0 ribbons.")
+  })
+}
+
+test "when all three roll at once, the stretch is run once, and all see the same throws" {
+  with_server(() => {
+    _ = start_game()
+    _ = trio_sends("race")
+    replies = simulate(only: [], () => tasks.map(trio, family => send(family, "roll 1")))
+    throws = List.filled_by(3, at => {
+      seen = replies[at] + receive(trio[at])
+      seen.lines().filter(line => line.contains(" throws ")).join("\n")
+    })
+
+    expect throws[0].lines().size == 3 and throws.all(seen => seen == throws[0])
+  })
+}
+
+// This runs many times, with a crash, a power loss or a bad disk at each write in turn.
+test "whatever fails, a move that was answered is kept" {
+  with_server(() => {
+    keys = start_game()
+    reply = simulate(() => send("alder", "rest"))
+
+    view = send("again", keys[0].resume_line)
+    was_kept = view.ends_with("Waiting for Birch, Cedar.\n")
+    was_dropped = view.contains("\n> race")
+    expect was_kept or (was_dropped and not reply.contains("Waiting for"))
+  })
+}

@@ -1,8 +1,10 @@
 // Parses a player's line into a request.
+import ./game { Move }
+import ./hills { DiceCount }
 import ./names { Name }
 import ./refusal { Refusal }
 
-pub type Request = sit(SeatRequest) | command(Command) | quit
+pub type Request = sit(SeatRequest) | command(Command) | query(Query) | quit
 
 // The ways to get a seat.
 pub type SeatRequest =
@@ -11,7 +13,10 @@ pub type SeatRequest =
   | resume(code: Text, key: Text)
 
 // What a seated player can change.
-pub type Command = say(message: Text) | leave
+pub type Command = say(message: Text) | leave | start | play(Move)
+
+// What a seated player can ask to see.
+pub type Query = look | families
 
 // Returns none for a blank line.
 pub fn parse(line: [u8]) -> Request? {
@@ -23,9 +28,28 @@ pub fn parse(line: [u8]) -> Request? {
     ["resume", code, key] => :sit(:resume(code.upper_ascii(), key))
     ["say", _, ..] => :command(:say(parse_message(text.trim()["say".size..].trim())))
     ["leave"] => :command(:leave)
+    ["start"] => :command(:start)
+    ["look"] => :query(:look)
+    ["families"] => :query(:families)
     ["quit"] => :quit
+    words => :command(:play(parse_move(words)))
+  }
+}
+
+fn parse_move(words: [Str]) -> Move {
+  match words {
+    ["race"] => :enter(none, none)
+    ["race", sled] => :enter(names.parse(sled), none)
+    ["race", sled, child] => :enter(names.parse(sled), names.parse(child))
+    ["rest"] => :rest
+    ["roll", count] => :roll(parse_dice_count(count))
     else => fail Refusal("I don't know that command.")
   }
+}
+
+fn parse_dice_count(word: Str) -> DiceCount {
+  if word.parse_digits(10) is some(number) and DiceCount.of(number) is some(count) { return count }
+  fail Refusal("you can roll 1, 2, 3 or 4 dice.")
 }
 
 // With a control character, a message could pass for the server's own words.

@@ -6,3 +6,6 @@ expect parse(each("say a\rb", "say \u{1b}[2J", "say", "new", "new a b")) fails R
 test "any line is parsed or refused" (line: List<u8>) {
   _ = parse(line) catch _ { none }
 }
+
+expect parse("race comet ADA") == :command(:play(:enter("Comet", "Ada")))
+expect parse("roll {each("0", "5", "-1", "two", "99999999999999999999")}") fails Refusal { .. }

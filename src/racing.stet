@@ -87,6 +87,7 @@ fn Game.start_race(edit self, workshop: Workshop, edit turn: Turn) {
   }
 
   @phase = :race(Race { hill: workshop.hill, racers: workshop.racers })
+  turn.announce("Ready, steady, GO!")
 }
 
 fn Game.choose_dice(edit self, family: Name, count: DiceCount) -> List<Text> {

@@ -2,12 +2,12 @@
 import codec
 import sha256
 import server/store
+import ./game { Game, max_families, Move, min_families }
 import ./names { Name }
-import ./protocol { Command }
+import ./protocol { Command, Query }
 import ./refusal { Refusal }
 import ./turn { Turn }
-
-const max_seats = 5
+import ./views
 
 // What a player's connection holds, to show which seat is theirs.
 pub data Ticket { code: Text, key_hash: [u8; 32] }
@@ -32,8 +32,9 @@ data Seat { family: Name, key_hash: [u8; 32] }
 
 pub type Room {
   seats: List<Seat> = [],
+  pub readonly game: Game? = none,
   pub news_count: Int = 0,  // How many lines of news it has ever had.
-} where seats.size <= max_seats
+} where seats.size <= max_families
 
 pub Room is store.Row
 
@@ -46,7 +47,8 @@ pub fn Room.family_with(self, ticket: Ticket) -> Name? {
 }
 
 pub fn Room.join(edit self, family: Name, ticket: Ticket, edit turn: Turn) {
-  if @seats.size >= max_seats { fail Refusal("that table is full.") }
+  if @game is not none { fail Refusal("that table's game has already started.") }
+  if @seats.size >= max_families { fail Refusal("that table is full.") }
   if @families().has(family) {
     fail Refusal("that table already has a family called {family}.")
   }
@@ -57,14 +59,51 @@ pub fn Room.join(edit self, family: Name, ticket: Ticket, edit turn: Turn) {
 
 // Runs a command for the family that holds this ticket, and returns what only they are told.
 pub fn Room.run(edit self, ticket: Ticket, command: Command, edit turn: Turn) -> List<Text> {
-  family = @family_with(ticket) else fail Refusal("you no longer have a seat.")
+  family = @seated_family(ticket)
   match command {
     :say(message) => turn.announce("[{family}] {message}")
-    :leave => {
-      @seats.retain(seat => seat.family != family)
-      turn.announce("The {family} family leaves the table.")
-    }
+    :leave => @leave(family, edit turn)
+    :start => @start(edit turn)
+    :play(move) => return @play(family, move, edit turn)
   }
 
   []
+}
+
+fn Room.seated_family(self, ticket: Ticket) -> Name {
+  @family_with(ticket) else fail Refusal("you no longer have a seat.")
+}
+
+fn Room.leave(edit self, family: Name, edit turn: Turn) {
+  if @game is not none { fail Refusal("the game has started.") }
+  @seats.retain(seat => seat.family != family)
+  turn.announce("The {family} family leaves the table.")
+}
+
+fn Room.start(edit self, edit turn: Turn) {
+  if @game is not none { fail Refusal("the game has already started.") }
+  if @seats.size < min_families { fail Refusal("it takes at least {min_families} families.") }
+  @game = Game(@families(), edit turn)
+}
+
+fn Room.play(edit self, family: Name, move: Move, edit turn: Turn) -> List<Text> {
+  edit game = @game else fail Refusal("the game hasn't started.")
+  step = game.step
+  var reply = game.play(family, move, edit turn)
+  if game.step == step and not game.must_choose(family) { reply.push(views.waiting_line(game)) }
+  reply
+}
+
+// ## What players are shown
+
+pub fn Room.answer(self, ticket: Ticket, query: Query) -> List<Text> {
+  family = @seated_family(ticket)
+  game = @game else return [
+    "At table {ticket.code}: {@families().join(", ")}.",
+    "When {min_families} to {max_families} families are seated, anyone can type `start`.",
+  ]
+  match query {
+    :look => views.prompt(game, family)
+    :families => views.all_families(game)
+  }
 }

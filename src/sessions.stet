@@ -5,8 +5,9 @@ import ./protocol { SeatRequest }
 import ./refusal { Refusal }
 import ./rooms { Ticket }
 import ./state { database, State }
+import ./views
 
-pub type Session { pub readonly ticket: Ticket, news_shown: Int }
+pub type Session { pub readonly ticket: Ticket, news_shown: Int, step_shown: Int? = none }
 
 // Finds or makes a seat. Returns its session, and the lines that greet the player.
 pub fn sit(request: SeatRequest) -> (Session, List<Text>) {
@@ -37,12 +38,14 @@ fn take_new_seat(wanted_code: Text?, family: Name) -> (Session, List<Text>) {
     session,
     [
       "You are the {family} family. Friends can sit with you by typing: join {code} FAMILY",
+      "Once three to five families are seated, anyone can type: start",
       "Keep this line secret. It gets your seat back if you're cut off:",
       "  resume {code} {key}",
     ],
   )
 }
 
+// Each step of a game makes news, so there's no need to watch the game too.
 pub fn Session.is_behind(self, state: State) -> Bool {
   state.rooms.read(@ticket.code, room => room.news_count) != @news_shown
 }
@@ -50,7 +53,7 @@ pub fn Session.is_behind(self, state: State) -> Bool {
 // Returns what the player has yet to see, or none if the seat is gone.
 pub fn Session.catch_up(edit self, state: State) -> List<Text>? {
   room = try state.rooms.get(@ticket.code)
-  _ = try room.family_with(@ticket)
+  family = try room.family_with(@ticket)
 
   var lines = state.news_from(@ticket.code, @news_shown)
   missed = room.news_count - @news_shown - lines.size
@@ -59,5 +62,11 @@ pub fn Session.catch_up(edit self, state: State) -> List<Text>? {
   }
 
   @news_shown = room.news_count
+
+  if room.game is some(game) and @step_shown != game.step {
+    lines.append(views.prompt(game, family))
+    @step_shown = game.step
+  }
+
   lines
 }

@@ -82,6 +82,10 @@ fn respond(request: Request, edit seat: Session?) -> List<Text> {
       ticket = ticket_of(seat)
       database.change(rules.no_caller(), (state, _) => state.run(ticket, command))
     }
+    :query(query) => {
+      ticket = ticket_of(seat)
+      database.state().room(ticket.code).answer(ticket, query)
+    }
   }
 }
 
