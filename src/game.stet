@@ -3,7 +3,7 @@
 // A game moves in steps. In each, the families choose at the same time, and the step is settled
 // when the last of them has chosen. A move that's refused may leave the game half changed, so the
 // caller has to discard it.
-part racing
+part racing, workshop
 
 import server/store
 import ./hills { DiceCount, Hill }
@@ -25,7 +25,7 @@ pub data Family { name: Name, coins: Size = starting_coins, ribbons: Int = 0 }
 
 pub type Phase = workshop(Workshop) | race(Race) | over
 
-pub type Move = enter(sled: Name?, rider: Name?) | rest | roll(count: DiceCount)
+pub type Move = job(Job) | enter(sled: Name?, rider: Name?) | rest | roll(count: DiceCount)
 
 pub type Game {
   pub readonly families: List<Family>,
@@ -78,6 +78,7 @@ fn Game.new_sled_name(self, edit turn: Turn) -> Name {
 pub fn Game.play(edit self, family: Name, move: Move, edit turn: Turn) -> List<Text> {
   if @phase is :over { fail Refusal("the game is over.") }
   reply: List<Text> = match move {
+    :job(job) => @do_job(family, job, edit turn)
     :enter(sled, rider) => @enter_race(family, sled, rider, edit turn)
     :rest => @rest(family, edit turn)
     :roll(count) => @choose_dice(family, count)

@@ -46,7 +46,7 @@ test "a family races only its own sound sled, with its own child" {
   their_child = table.game.riders_of("Birch")[0].name
 
   expect table.refusal("Alder", :enter(theirs, none)) == "{theirs} belongs to the Birch family."
-  expect table.refusal("Alder", :enter(attic, none)) == "{attic} is in the attic."
+  expect table.refusal("Alder", :enter(attic, none)) == "{attic} is in the attic. Fetch it first."
   expect table.refusal("Alder", :enter(mine, their_child)) is not none
   expect table.refusal("Alder", :roll(2)) == "no race is being run."
 
@@ -113,4 +113,72 @@ test "an owner who has grown too big lends the sled to the next eldest" {
   expect table.refusal("Alder", :enter(table.new_sled("Alder"), children[0].name)) is not none
   table.play("Alder", :enter(none, none))
   expect table.has_news("{children[1].name} Alder, aged 11, drags")
+}
+
+// ## The workshop
+
+fn Table.youngest(self, family: Name) -> Name {
+  @game.riders_of(family).last()?.name else panic("no riders")
+}
+
+test "mending takes off one wear for a coin, and replacing gives up the original for two" {
+  var table = Table()
+  sled = table.heirloom("Alder")
+  table.play("Alder", :job(:mend(sled, :left)))
+  expect table.game.sled(sled).part(:left) == sleds.Part { original_of: sled, wear: 1 }
+
+  table.play("Alder", :job(:replace(sled, :left)))
+  expect table.game.sled(sled).part(:left) == sleds.Part { original_of: none, wear: 0 }
+  expect table.refusal("Alder", :job(:mend(sled, :left))) == "{sled}'s left runner isn't worn."
+  expect table.refusal("Alder", :job(:replace(sled, :back)))
+    == "that costs 2 coins, and you have 1."
+
+  for _ in 0..4 { table.game.sled(sled).knock(:back, 1905) }
+  expect table.refusal("Alder", :job(:mend(sled, :back)))
+    == "a broken part can't be mended. Replace it, or swap it."
+}
+
+test "a part from the attic brings its wear with it" {
+  var table = Table()
+  (old_sled, new_sled) = (table.heirloom("Alder"), table.new_sled("Alder"))
+  table.play("Alder", :job(:swap(new_sled, old_sled, :left)))
+
+  expect table.game.sled(new_sled).part(:left) == sleds.Part { original_of: old_sled, wear: 2 }
+  expect table.game.sled(old_sled).part(:left) == sleds.Part { original_of: new_sled, wear: 0 }
+  expect table.game.family("Alder").coins == 3
+  expect table.refusal("Alder", :job(:swap(new_sled, new_sled, :left))) is not none
+}
+
+test "no job touches a rival's sled or child, or comes after the race is entered" {
+  var table = Table()
+  table.everyone_plays(:rest)
+  (mine, theirs) = (table.heirloom("Alder"), table.heirloom("Birch"))
+  job: Job = each(
+    :mend(theirs, :left),
+    :replace(theirs, :left),
+    :swap(mine, theirs, :left),
+    :swap(theirs, mine, :left),
+    :fetch(theirs, table.youngest("Alder")),
+    :fetch(mine, table.youngest("Birch")),
+    :build("Zephyr", table.youngest("Birch")),
+  )
+  expect table.refusal("Alder", :job(job)) is not none
+
+  table.play("Alder", :enter(none, none))
+  expect table.refusal("Alder", :job(:mend(mine, :left))) == "you've already left the workshop."
+}
+
+test "a sled is fetched or built for a child, who then rides it" {
+  var table = Table()
+  table.everyone_plays(:rest)
+  (heirloom, child) = (table.heirloom("Alder"), table.youngest("Alder"))
+  table.play("Alder", :job(:fetch(heirloom, child)))
+  expect table.refusal("Alder", :job(:fetch(heirloom, child))) is not none
+  expect table.refusal("Alder", :job(:build(table.heirloom("Birch"), child))) is not none
+  table.play("Alder", :job(:build("Zephyr", child)))
+
+  expect table.game.sled(each(heirloom, "Zephyr")).keeper == :owner(child, "Alder")
+  expect table.game.family("Alder").coins == 0
+  table.play("Alder", :enter("Zephyr", none))
+  expect table.has_news("{child} Alder, aged 8, drags Zephyr")
 }

@@ -3,6 +3,7 @@ import ./game { Move }
 import ./hills { DiceCount }
 import ./names { Name }
 import ./refusal { Refusal }
+import ./sleds { Slot }
 
 pub type Request = sit(SeatRequest) | command(Command) | query(Query) | quit
 
@@ -38,6 +39,12 @@ pub fn parse(line: [u8]) -> Request? {
 
 fn parse_move(words: [Str]) -> Move {
   match words {
+    ["mend", sled, slot] => :job(:mend(names.parse(sled), parse_slot(slot)))
+    ["replace", sled, slot] => :job(:replace(names.parse(sled), parse_slot(slot)))
+    ["swap", first, second, slot] =>
+      :job(:swap(names.parse(first), names.parse(second), parse_slot(slot)))
+    ["build", sled, child] => :job(:build(names.parse(sled), names.parse(child)))
+    ["fetch", sled, child] => :job(:fetch(names.parse(sled), names.parse(child)))
     ["race"] => :enter(none, none)
     ["race", sled] => :enter(names.parse(sled), none)
     ["race", sled, child] => :enter(names.parse(sled), names.parse(child))
@@ -45,6 +52,10 @@ fn parse_move(words: [Str]) -> Move {
     ["roll", count] => :roll(parse_dice_count(count))
     else => fail Refusal("I don't know that command.")
   }
+}
+
+fn parse_slot(word: Str) -> Slot {
+  Slot.from_name(word) else fail Refusal("a part is left, right, front or back.")
 }
 
 fn parse_dice_count(word: Str) -> DiceCount {

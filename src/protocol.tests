@@ -9,3 +9,5 @@ test "any line is parsed or refused" (line: List<u8>) {
 
 expect parse("race comet ADA") == :command(:play(:enter("Comet", "Ada")))
 expect parse("roll {each("0", "5", "-1", "two", "99999999999999999999")}") fails Refusal { .. }
+expect parse("swap comet gale Back") == :command(:play(:job(:swap("Comet", "Gale", :back))))
+expect parse("mend comet rope") fails Refusal { .. }

@@ -61,7 +61,7 @@ fn Game.rest(edit self, family: Name, edit turn: Turn) -> List<Text> {
 }
 
 fn why_unfit(sled: Sled) -> Text? {
-  if sled.keeper is :attic(_) { return "{sled.name} is in the attic." }
+  if sled.keeper is :attic(_) { return "{sled.name} is in the attic. Fetch it first." }
   slot = try sled.broken_slots().first()
   "{sled.name} has a broken {slot.title}."
 }

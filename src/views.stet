@@ -1,5 +1,5 @@
 // What one family is shown of a game. Another family's choices in this step never appear here.
-import ./game { Game, Race, Workshop }
+import ./game { coins_text, Game, Race, Workshop }
 import ./hills { DiceCount }
 import ./names { Name }
 import ./sleds { Sled, Slot }
@@ -20,7 +20,8 @@ pub fn waiting_line(game: Game) -> Text { "Waiting for {game.awaited().join(", "
 
 fn question(game: Game) -> Text {
   match game.phase {
-    :workshop(_) => "> race [SLED [CHILD]], or rest."
+    :workshop(_) =>
+      "> race [SLED [CHILD]], or rest. First you may mend, replace, swap, fetch or build."
     :race(_) => "> roll 1, 2, 3 or 4."
     :over => panic("nobody has to choose once the game is over")
   }
@@ -73,7 +74,7 @@ fn household(game: Game, name: Name) -> List<Text> {
   family = game.family(name)
   riders = game.riders_of(name).map(child => "{child.name} ({child.age(game.year)})")
   var lines: List<Text> = [
-    "The {name} family: {Int(family.coins).with_noun("coin", "coins")}, "
+    "The {name} family: {coins_text(family.coins)}, "
       + "{family.ribbons.with_noun("ribbon", "ribbons")}.",
   ]
   if not riders.is_empty() { lines.push("  Riders: {riders.join(", ")}") }

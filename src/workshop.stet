@@ -1,0 +1,94 @@
+// The jobs that a family can have done before a race.
+part of game
+
+pub type Job =
+  | mend(sled: Name, slot: Slot)
+  | replace(sled: Name, slot: Slot)
+  | swap(first: Name, second: Name, slot: Slot)
+  | build(sled: Name, child: Name)
+  | fetch(sled: Name, child: Name)
+
+// A job that can be repeated has a price, and that's what limits the length of a sled's story.
+fn Job.price(self) -> Size {
+  match self {
+    :mend(..) | :swap(..) => 1
+    :replace(..) => 2
+    :build(..) => 6
+    :fetch(..) => 0
+  }
+}
+
+fn Game.do_job(edit self, family: Name, job: Job, edit turn: Turn) -> List<Text> {
+  _ = @workshop_for(family)
+  deed = match job {
+    :mend(sled, slot) => @mend(family, sled, slot)
+    :replace(sled, slot) => @replace(family, sled, slot)
+    :swap(first, second, slot) => @swap(family, first, second, slot)
+    :build(sled, child) => @build(family, sled, child)
+    :fetch(sled, child) => @fetch(family, sled, child)
+  }
+
+  @family(family).pay(job.price())
+  turn.announce("The {family} family {deed}.")
+  ["You have {coins_text(@family(family).coins)} left."]
+}
+
+fn Family.pay(edit self, price: Size) {
+  claim succeeds == (price <= old @coins)
+  claim if succeeds { @coins == old @coins - price }
+
+  if price > @coins {
+    fail Refusal("that costs {coins_text(price)}, and you have {@coins}.")
+  }
+
+  @coins -= price
+}
+
+pub fn coins_text(coins: Int) -> Text { coins.with_noun("coin", "coins") }
+
+// Each of these returns what was done, for the news.
+
+fn Game.mend(edit self, family: Name, name: Name, slot: Slot) -> Text {
+  at = @own_sled(family, name)
+  part = @sleds[at].part(slot)
+  if part.wear == 0 { fail Refusal("{name}'s {slot.title} isn't worn.") }
+  if part.is_broken() {
+    fail Refusal("a broken part can't be mended. Replace it, or swap it.")
+  }
+
+  @sleds[at].mend(slot, @year)
+  "mends {name}'s {slot.title}, leaving {part.wear - 1} wear"
+}
+
+fn Game.replace(edit self, family: Name, name: Name, slot: Slot) -> Text {
+  at = @own_sled(family, name)
+  if @sleds[at].part(slot).wear == 0 { fail Refusal("{name}'s {slot.title} isn't worn.") }
+  @sleds[at].replace_part(slot, @year)
+  "gives {name} a new {slot.title}, and burns the old one"
+}
+
+fn Game.swap(edit self, family: Name, first: Name, second: Name, slot: Slot) -> Text {
+  (first_at, second_at) = (@own_sled(family, first), @own_sled(family, second))
+  if first_at == second_at { fail Refusal("a swap takes two different sleds.") }
+  year = @year
+  @sleds.edit_two(first_at, second_at, (a, b) => sleds.swap_parts(edit a, edit b, slot, year))
+  "swaps the {slot.title}s of {first} and {second}"
+}
+
+fn Game.build(edit self, family: Name, name: Name, child: Name) -> Text {
+  if @find_sled(name) is not none { fail Refusal("there's already a sled called {name}.") }
+  owner = @own_rider(family, child)
+  @sleds.push(Sled(name, :owner(owner.name, family), @year))
+  "builds a new sled, {name}, for {child}"
+}
+
+fn Game.fetch(edit self, family: Name, name: Name, child: Name) -> Text {
+  at = @own_sled(family, name)
+  if @sleds[at].owner() is some(owner) {
+    fail Refusal("{name} isn't in the attic. It's {owner}'s.")
+  }
+
+  owner = @own_rider(family, child)
+  @sleds[at].pass_to(:owner(owner.name, family), :fetched, @year)
+  "brings {name} down from the attic for {child}"
+}
