@@ -3,29 +3,38 @@
 // A game moves in steps. In each, the families choose at the same time, and the step is settled
 // when the last of them has chosen. A move that's refused may leave the game half changed, so the
 // caller has to discard it.
-part racing, workshop
+part racing, wills, workshop
 
 import server/store
 import ./hills { DiceCount, Hill }
+import ./inheritance
 import ./names { Name }
 import ./people { Person, Tree }
 import ./refusal { Refusal }
-import ./sleds { Sled, Slot }
+import ./sleds { Passage, Sled, Slot }
 import ./turn { Turn }
 
 pub const min_families = 3
 pub const max_families = 5
+pub const generation_count = 4
 pub const winters_per_generation = 3
 
 const first_year = 1905
+const years_per_generation = 30
 const starting_coins = 2
 const coins_per_winter = 2
 
 pub data Family { name: Name, coins: Size = starting_coins, ribbons: Int = 0 }
 
-pub type Phase = workshop(Workshop) | race(Race) | over
+pub type Phase = workshop(Workshop) | race(Race) | wills(Succession) | over
 
-pub type Move = job(Job) | enter(sled: Name?, rider: Name?) | rest | roll(count: DiceCount)
+pub type Move =
+  | job(Job)
+  | enter(sled: Name?, rider: Name?)
+  | rest
+  | roll(count: DiceCount)
+  | will(sled: Name, heirs: List<Name>)
+  | seal
 
 pub type Game {
   pub readonly families: List<Family>,
@@ -82,6 +91,8 @@ pub fn Game.play(edit self, family: Name, move: Move, edit turn: Turn) -> List<T
     :enter(sled, rider) => @enter_race(family, sled, rider, edit turn)
     :rest => @rest(family, edit turn)
     :roll(count) => @choose_dice(family, count)
+    :will(sled, heirs) => @write_will(family, sled, heirs)
+    :seal => @seal(family, edit turn)
   }
 
   @advance(edit turn)
@@ -89,14 +100,13 @@ pub fn Game.play(edit self, family: Name, move: Move, edit turn: Turn) -> List<T
 }
 
 // The families that have yet to choose in this step.
-pub fn Game.awaited(self) -> List<Name> {
-  @families.map(family => family.name).filter(family => @must_choose(family))
-}
+pub fn Game.awaited(self) -> List<Name> { @family_names().filter(family => @must_choose(family)) }
 
 pub fn Game.must_choose(self, family: Name) -> Bool {
   match @phase {
     :workshop(workshop) => not workshop.ready.has(family)
     :race(race) => race.racer_of(family) is some(racer) and racer.must_choose()
+    :wills(succession) => not succession.plans_of(family).is_sealed
     :over => false
   }
 }
@@ -106,6 +116,7 @@ fn Game.advance(edit self, edit turn: Turn) {
     match @phase {
       :workshop(workshop) => @start_race(copy workshop, edit turn)
       :race(race) => @run_stretch(race, edit turn)
+      :wills(succession) => @begin_next_generation(succession, edit turn)
       :over => return
     }
 
@@ -119,11 +130,15 @@ fn Game.open_workshop(edit self, edit turn: Turn) {
   hill = hills.random_hill(edit turn.dice)
   @phase = :workshop(Workshop { hill })
   turn.announce("")
-  turn.announce("=== Winter of {@year} (race {@winter()} of {winters_per_generation}) ===")
+  turn.announce(
+    "=== Winter of {@year}: race {@winter()} of {winters_per_generation} "
+      + "for generation {@generation()} of {generation_count} ==="
+  )
 }
 
 fn Game.end_winter(edit self, edit turn: Turn) {
   if @winter() == winters_per_generation {
+    if @generation() < generation_count { return @open_wills(edit turn) }
     @phase = :over
     return
   }
@@ -140,8 +155,14 @@ fn Game.end_winter(edit self, edit turn: Turn) {
 
 // ## Looking things up
 
-// Counts from 1.
-pub fn Game.winter(self) -> Int { @year - first_year + 1 }
+// Generations count from 1, and so do the winters in each.
+pub fn generation_of(year: Int) -> Int { (year - first_year) / years_per_generation + 1 }
+
+fn Game.generation(self) -> Int { generation_of(@year) }
+fn Game.generation_began(self) -> Int { first_year + (@generation() - 1) * years_per_generation }
+fn Game.winter(self) -> Int { @year - @generation_began() + 1 }
+
+pub fn Game.family_names(self) -> List<Name> { @families.map(family => family.name) }
 
 pub fn Game.family(self, name: Name) -> edit Family {
   @families.first_where(family => family.name == name) else panic("each seat has a family")

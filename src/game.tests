@@ -1,3 +1,5 @@
+import ./views
+
 const three_families: List<Name> = ["Alder", "Birch", "Cedar"]
 
 // A game, with the dice that it's played with and all of its news so far.
@@ -181,4 +183,124 @@ test "a sled is fetched or built for a child, who then rides it" {
   expect table.game.family("Alder").coins == 0
   table.play("Alder", :enter("Zephyr", none))
   expect table.has_news("{child} Alder, aged 8, drags Zephyr")
+}
+
+// ## Wills
+
+fn table_at_wills(seed: Int = 1) -> Table {
+  var table = Table(seed)
+  for _ in 0..3 { table.everyone_plays(:rest) }
+
+  table
+}
+
+// The children to come whose parent is now in this family.
+fn Table.cradles(self, family: Name) -> List<Cradle> {
+  :wills(succession) = @game.phase else panic("it isn't time for wills")
+  succession.cradles.filter(cradle => @game.tree.person(cradle.parents[0]).family == family)
+}
+
+fn Table.age_of(self, name: Name) -> Int { @game.tree.person(name).age(@game.year) }
+
+test "a sled goes to the first heir in its will who isn't too big, even in a rival family" (
+  seed: Int,
+) {
+  var table = table_at_wills(seed)
+  sled = table.new_sled("Alder")
+  (ours, theirs) = (table.cradles("Alder")[2].name, table.cradles("Birch")[0].name)
+  table.play("Alder", :will(sled, [ours]))
+  table.play("Alder", :will(sled, [theirs, ours]))
+  table.everyone_plays(:seal)
+
+  expect table.game.year == 1935
+  keeper = table.game.sled(sled).keeper
+  if table.age_of(theirs) <= 12 {
+    expect keeper == :owner(theirs, "Birch")
+  } else if table.age_of(ours) <= 12 {
+    expect keeper == :owner(ours, "Alder")
+  } else {
+    expect keeper.family() == "Alder" and keeper != :owner(ours, "Alder")
+  }
+}
+
+test "with no will, a sled goes to its owner's child, or a niece or nephew, or the attic" (
+  seed: Int,
+) {
+  var table = table_at_wills(seed)
+  sled = table.game.sled(table.new_sled("Alder"))
+  cradles = table.cradles("Alder")
+  table.everyone_plays(:seal)
+
+  young = cradles.filter(cradle => table.age_of(cradle.name) <= 12)
+  own = young.filter(cradle => sled.owner() == cradle.parents[0])
+  nearest = if own.is_empty() { young } else { own }
+  expected: sleds.Keeper = match nearest.min_by(cradle => -table.age_of(cradle.name)) {
+    some(eldest) => :owner(eldest.name, "Alder")
+    none => :attic("Alder")
+  }
+
+  expect table.game.sled(sled.name).keeper == expected
+  expect table.game.sled(table.heirloom("Alder")).keeper == :attic("Alder")
+}
+
+test "when every relative is too big, the sled goes to the attic, and a foster child can fetch it" {
+  for seed in 0..1_000 {
+    var table = table_at_wills(seed)
+    (sled, cradles) = (table.new_sled("Alder"), table.cradles("Alder"))
+    table.everyone_plays(:seal)
+    if cradles.any(cradle => table.age_of(cradle.name) <= 12) { continue }
+
+    expect table.game.sled(sled).keeper == :attic("Alder")
+    table.play("Alder", :job(:fetch(sled, table.youngest("Alder"))))
+    return
+  }
+
+  panic("no seed made all three children too big")
+}
+
+test "a will is for a sled that the family owns, names children to come, and is final once sealed" {
+  var table = table_at_wills()
+  (sled, heir) = (table.new_sled("Alder"), table.cradles("Alder")[0].name)
+  move: Move = each(
+    :will(table.new_sled("Birch"), [heir]),
+    :will(table.heirloom("Alder"), [heir]),
+    :will(sled, [heir, heir]),
+    :will(sled, [table.game.youngsters_of("Alder")[1].name]),
+  )
+  expect table.refusal("Alder", move) is not none
+
+  table.play("Alder", :seal)
+  expect table.refusal("Alder", :will(sled, [heir])) == "your plans are already sealed."
+}
+
+test "a will changes nothing that a rival sees, until it's read" {
+  var plain = table_at_wills(), secretive = table_at_wills()
+  secretive.play("Alder", :will(plain.new_sled("Alder"), [plain.cradles("Birch")[0].name]))
+  plain.play("Alder", :seal)
+  secretive.play("Alder", :seal)
+
+  expect secretive.turn.news == plain.turn.news
+  expect views.all_families(secretive.game) == views.all_families(plain.game)
+  expect views.prompt(secretive.game, "Birch") == views.prompt(plain.game, "Birch")
+  expect views.prompt(secretive.game, "Alder") != views.prompt(plain.game, "Alder")
+}
+
+test "a family that has given away every sled gets one from the joiner" (seed: Int) {
+  var table = Table(seed)
+  table.play("Alder", :job(:fetch(table.heirloom("Alder"), table.youngest("Alder"))))
+  for _ in 0..3 { table.everyone_plays(:rest) }
+
+  strangers = (table.cradles("Birch") + table.cradles("Cedar")).map(cradle => cradle.name)
+  for sled in table.game.sleds_of("Alder") { table.play("Alder", :will(sled.name, strangers)) }
+  table.everyone_plays(:seal)
+
+  if strangers.any(name => table.age_of(name) <= 12) {
+    expect table.game.sleds_of("Alder").map(sled => sled.story[0].year) == [1935]
+  }
+}
+
+test "a foster child isn't given the name of a child to come" {
+  var table = table_at_wills(each(43, 1548))
+  table.everyone_plays(:seal)
+  expect table.has_news("fostered")
 }

@@ -50,6 +50,8 @@ fn parse_move(words: [Str]) -> Move {
     ["race", sled, child] => :enter(names.parse(sled), names.parse(child))
     ["rest"] => :rest
     ["roll", count] => :roll(parse_dice_count(count))
+    ["will", sled, ..] => :will(names.parse(sled), words[2..].map(heir => names.parse(heir)))
+    ["seal"] => :seal
     else => fail Refusal("I don't know that command.")
   }
 }

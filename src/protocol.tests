@@ -11,3 +11,4 @@ expect parse("race comet ADA") == :command(:play(:enter("Comet", "Ada")))
 expect parse("roll {each("0", "5", "-1", "two", "99999999999999999999")}") fails Refusal { .. }
 expect parse("swap comet gale Back") == :command(:play(:job(:swap("Comet", "Gale", :back))))
 expect parse("mend comet rope") fails Refusal { .. }
+expect parse("will comet ada bo") == :command(:play(:will("Comet", ["Ada", "Bo"])))

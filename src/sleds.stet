@@ -32,7 +32,6 @@ pub fn Keeper.family(self) -> Name {
 // How a sled came to its keeper.
 pub type Passage =
   | built
-  | gift
   | by_will(from_parent: Bool)
   | by_kinship(from_parent: Bool)
   | by_marriage(spouse: Name)

@@ -1,5 +1,5 @@
 // What one family is shown of a game. Another family's choices in this step never appear here.
-import ./game { coins_text, Game, Race, Workshop }
+import ./game { coins_text, Game, Race, Succession, will_text, Workshop }
 import ./hills { DiceCount }
 import ./names { Name }
 import ./sleds { Sled, Slot }
@@ -10,6 +10,7 @@ pub fn prompt(game: Game, family: Name) -> List<Text> {
   situation: List<Text> = match game.phase {
     :workshop(workshop) => workshop_lines(game, family, workshop)
     :race(race) => race_lines(game, family, race)
+    :wills(succession) => succession_lines(game, family, succession)
     :over => return ["The game is over."]
   }
 
@@ -23,6 +24,7 @@ fn question(game: Game) -> Text {
     :workshop(_) =>
       "> race [SLED [CHILD]], or rest. First you may mend, replace, swap, fetch or build."
     :race(_) => "> roll 1, 2, 3 or 4."
+    :wills(_) => "> will SLED HEIR [HEIR ...], and then seal."
     :over => panic("nobody has to choose once the game is over")
   }
 }
@@ -67,6 +69,32 @@ fn speed_note(speed: Int) -> Text {
   } else {
     " Drag takes {-speed} off the yards."
   }
+}
+
+fn succession_lines(game: Game, family: Name, succession: Succession) -> List<Text> {
+  var lines: List<Text> = ["The children to come. One in four will be too big to inherit."]
+  for name in game.family_names() {
+    for parent in game.youngsters_of(name) {
+      children = succession.cradles.filter(cradle => cradle.parents.has(parent.name))
+      if children.is_empty() { continue }
+      owned = game.sleds.filter(sled => sled.owner() == parent.name).map(sled => sled.name)
+      lines.push(
+        "  {"{parent.name} {name}".pad_end(18)} will have "
+          + children.map(cradle => cradle.name).join(" and ")
+          + if owned.is_empty() { "" } else { ", and owns {owned.join(" and ")}" }
+      )
+    }
+  }
+
+  lines.append(household(game, family))
+  lines.push("Your secret plans:")
+  plans = succession.plans_of(family)
+  for sled in game.sleds_of(family) {
+    if sled.owner() is none { continue }
+    lines.push("  {will_text(sled.name, plans.wills.get(sled.name) else [])}")
+  }
+
+  lines
 }
 
 // A family's coins, children and sleds, all of which are public.

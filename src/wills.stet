@@ -1,0 +1,180 @@
+// The change of generations: secret wills are written, children are born, and the wills are read.
+part of game
+
+const children_per_family = 3
+const foster_age = 7
+
+// A child who is yet to be born. Their age isn't known until the wills are read.
+pub data Cradle { name: Name, parents: List<Name> }
+
+// What one family has decided in secret. `wills` has each sled's heirs, in order.
+pub data Plans { wills: Map<Name, List<Name>> = Map(), is_sealed: Bool = false }
+
+pub type Succession { pub readonly cradles: List<Cradle>, plans: Map<Name, Plans> = Map() }
+
+pub Succession is store.Row
+
+pub fn Succession.plans_of(self, family: Name) -> Plans { @plans.get(family) else Plans {} }
+
+// The family's share of the generation that's racing, or that has just grown up.
+pub fn Game.youngsters_of(self, family: Name) -> List<Person> {
+  @tree.everyone().filter(person => {
+    person.family == family and person.age(@generation_began()) < years_per_generation
+  })
+}
+
+fn Game.open_wills(edit self, edit turn: Turn) {
+  @year = @generation_began() + years_per_generation / 2
+  var cradles = List<Cradle>()
+  for family in @families {
+    for parent in @choose_parents(family.name, edit turn) {
+      name = names.pick(
+        names.for_people,
+        name => @tree.find(name) is not none or cradles.any(cradle => cradle.name == name),
+        edit turn.dice,
+      )
+      cradles.push(Cradle { name, parents: [parent] })
+    }
+  }
+
+  @phase = :wills(Succession { cradles })
+  turn.announce("")
+  turn.announce("=== {@year}: everyone has grown too big to ride. Time to write the wills. ===")
+}
+
+// Returns a parent for each child to come. Those who own a sled are chosen first.
+fn Game.choose_parents(self, family: Name, edit turn: Turn) -> [Name; children_per_family] {
+  var grown = @youngsters_of(family).map(person => person.name)
+  turn.dice.shuffle(edit grown)
+  grown.sort_by(name => not @sleds.any(sled => sled.owner() == name))
+  [grown[0], grown[1], if turn.roll() <= 2 { grown[0] } else { grown[2] }]
+}
+
+// Returns the succession if this family may still change its plans.
+fn Game.succession_for(self, family: Name) -> Succession {
+  :wills(succession) = @phase else fail Refusal("that's for when the children have grown up.")
+  if succession.plans_of(family).is_sealed { fail Refusal("your plans are already sealed.") }
+  succession
+}
+
+fn Game.write_will(edit self, family: Name, sled: Name, heirs: [Name]) -> List<Text> {
+  var succession = @succession_for(family)
+  if @sleds[@own_sled(family, sled)].owner() is none {
+    fail Refusal("{sled} is in the attic, and has no owner to bequeath it.")
+  }
+
+  for at, heir in heirs {
+    if not succession.cradles.any(cradle => cradle.name == heir) {
+      fail Refusal("{heir} isn't one of the children to come.")
+    }
+
+    if heirs[..at].has(heir) { fail Refusal("{heir} is named twice.") }
+  }
+
+  succession.plans.get_or_insert(family, Plans {}).wills[sled] = copy heirs
+  @phase = :wills(succession)
+  [will_text(sled, heirs)]
+}
+
+pub fn will_text(sled: Name, heirs: [Name]) -> Text {
+  if heirs.is_empty() { return "{sled} is left to the nearest young relative." }
+  "{sled} is left to {heirs.join(", or else ")}."
+}
+
+fn Game.seal(edit self, family: Name, edit turn: Turn) -> List<Text> {
+  var succession = @succession_for(family)
+  succession.plans.get_or_insert(family, Plans {}).is_sealed = true
+  @phase = :wills(succession)
+  turn.announce("The {family} family seals its plans.")
+  []
+}
+
+fn Game.begin_next_generation(edit self, take succession: Succession, edit turn: Turn) {
+  @year = @generation_began() + years_per_generation
+  turn.announce("")
+  turn.announce("=== {@year}: generation {@generation()} of {generation_count} ===")
+
+  // The births come first, so that no foster child is given a name that's been promised.
+  @add_births(succession.cradles, edit turn)
+  for family in @family_names() { @complete_family(family, edit turn) }
+
+  turn.announce("")
+  turn.announce("--- The wills are read ---")
+  for at in 0..@sleds.size {
+    name = @sleds[at].name
+    will = succession.plans.values().filter_map(plans => plans.wills.get(name)).first() else []
+    @bequeath(at, will, edit turn)
+  }
+
+  for family in @family_names() {
+    if @sleds_of(family).is_empty() { @give_sled(family, edit turn) }
+  }
+
+  @open_workshop(edit turn)
+}
+
+fn Game.add_births(edit self, cradles: [Cradle], edit turn: Turn) {
+  for cradle in cradles {
+    family = @tree.person(cradle.parents[0]).family
+    born = @year - turn.dice.between(7, 14)
+    @tree.add(Person { name: cradle.name, family, born, parents: cradle.parents })
+  }
+}
+
+fn Game.complete_family(edit self, family: Name, edit turn: Turn) {
+  while @needs_foster_child(family) {
+    @tree.add(Person { name: @new_person_name(edit turn), family, born: @year - foster_age })
+  }
+
+  children = @youngsters_of(family).map(child => introduce(child, @year))
+  turn.announce("The {family} children: {children.join(", ")}.")
+}
+
+fn introduce(child: Person, year: Int) -> Text {
+  if child.parents.is_empty() { return "{child.name} ({child.age(year)}, fostered)" }
+  "{child.name} ({child.age(year)}{if child.can_ride(year) { "" } else { ", too big" }})"
+}
+
+// Whatever the dice did, a family has a rider for every winter, and parents for the next
+// generation.
+fn Game.needs_foster_child(self, family: Name) -> Bool {
+  children = @youngsters_of(family)
+  last_winter = @year + winters_per_generation - 1
+  children.size < children_per_family or not children.any(child => child.can_ride(last_winter))
+}
+
+fn Game.bequeath(edit self, at: Int, will: [Name], edit turn: Turn) {
+  :owner(owner, family) = copy @sleds[at].keeper else return
+  candidates = @tree.everyone().map(person => inheritance.Candidate {
+    name: person.name,
+    age: person.age(@year),
+    kinship: @tree.kinship(owner, person.name),
+  })
+
+  sled = @sleds[at].name
+  turn.announce("{owner} {family}: \"{will_text(sled, will)}\"")
+  match inheritance.settle(will, candidates) {
+    :by_will(chosen) => {
+      heir = @tree.person(chosen.name)
+      how: Passage = :by_will(from_parent: heir.parents.has(owner))
+      @sleds[at].pass_to(:owner(heir.name, heir.family), how, @year)
+      turn.announce("    {heir.name} {heir.family} inherits {sled}.")
+    }
+    :by_kinship(chosen) => {
+      heir = @tree.person(chosen.name)
+      how: Passage = :by_kinship(from_parent: heir.parents.has(owner))
+      @sleds[at].pass_to(:owner(heir.name, heir.family), how, @year)
+      turn.announce("    {heir.name} {heir.family} inherits {sled}, as the nearest young relative.")
+    }
+    :to_attic => {
+      @sleds[at].pass_to(:attic(family), :put_away, @year)
+      turn.announce("    There's no young relative, so {sled} goes to the {family} attic.")
+    }
+  }
+}
+
+fn Game.give_sled(edit self, family: Name, edit turn: Turn) {
+  (sled, child) = (@new_sled_name(edit turn), @riders_of(family)[0].name)
+  @sleds.push(Sled(sled, :owner(child, family), @year))
+  turn.announce("The {family} family has no sled, so the village joiner builds {sled} for {child}.")
+}
