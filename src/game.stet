@@ -3,7 +3,7 @@
 // A game moves in steps. In each, the families choose at the same time, and the step is settled
 // when the last of them has chosen. A move that's refused may leave the game half changed, so the
 // caller has to discard it.
-part racing, wills, workshop
+part racing, weddings, wills, workshop
 
 import server/store
 import ./hills { DiceCount, Hill }
@@ -34,6 +34,7 @@ pub type Move =
   | rest
   | roll(count: DiceCount)
   | will(sled: Name, heirs: List<Name>)
+  | court(Courtship?)
   | seal
 
 pub type Game {
@@ -92,6 +93,7 @@ pub fn Game.play(edit self, family: Name, move: Move, edit turn: Turn) -> List<T
     :rest => @rest(family, edit turn)
     :roll(count) => @choose_dice(family, count)
     :will(sled, heirs) => @write_will(family, sled, heirs)
+    :court(courtship) => @court(family, courtship)
     :seal => @seal(family, edit turn)
   }
 

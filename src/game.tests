@@ -273,9 +273,10 @@ test "a will is for a sled that the family owns, names children to come, and is 
   expect table.refusal("Alder", :will(sled, [heir])) == "your plans are already sealed."
 }
 
-test "a will changes nothing that a rival sees, until it's read" {
+test "a will and a courtship change nothing that a rival sees, until the wills are read" {
   var plain = table_at_wills(), secretive = table_at_wills()
   secretive.play("Alder", :will(plain.new_sled("Alder"), [plain.cradles("Birch")[0].name]))
+  secretive.play("Alder", court(plain.cradles("Birch")[0].parents[0], 2))
   plain.play("Alder", :seal)
   secretive.play("Alder", :seal)
 
@@ -303,4 +304,78 @@ test "a foster child isn't given the name of a child to come" {
   var table = table_at_wills(each(43, 1548))
   table.everyone_plays(:seal)
   expect table.has_news("fostered")
+}
+
+// ## Weddings
+
+fn court(beloved: Name, gift: Gift) -> Move { :court(Courtship { beloved, gift }) }
+
+test "a wedding carries a sled to the rival, unless its will brings it home" (
+  seed: Int,
+  has_will: Bool,
+) {
+  var table = table_at_wills(seed)
+  sled = table.new_sled("Alder")
+  owner = table.game.sled(sled).owner() else panic("it has an owner")
+  (child, niece) = (table.cradles("Alder")[0].name, table.cradles("Alder")[1].name)
+  table.play("Alder", :will(sled, if has_will { [niece] } else { [child] }))
+  table.play("Birch", court(owner, 2))
+  table.everyone_plays(:seal)
+
+  // The gift is paid whatever the answer. Each family had 8 coins, and gets 2 for the new winter.
+  expect table.game.families.map(family => Int(family.coins)) == [12, 8, 10]
+  is_married = ["3", "4", "5", "6"].any(throw => table.has_news("and throws {throw}:"))
+  home: Name = if is_married { "Birch" } else { "Alder" }
+  expect table.game.tree.person(each(owner, child)).family == home
+  expect table.game.sled(sled).story.any(memory => memory.event is :passed(_, :by_marriage(_)))
+    == is_married
+
+  keeper = table.game.sled(sled).keeper
+  if has_will and table.age_of(niece) <= 12 { expect keeper == :owner(niece, "Alder") }
+  if not has_will and table.age_of(child) <= 12 { expect keeper == :owner(child, home) }
+}
+
+test "a family loses one child at most, and whoever has fewer ribbons asks first" (
+  seed: Int,
+  is_same_beloved: Bool,
+) {
+  var table = table_at_wills(seed)
+  parents = table.cradles("Alder").map(cradle => cradle.parents[0])
+  table.game.family("Birch").ribbons = 1
+  table.play("Cedar", court(parents[0], 3))
+  table.play("Birch", court(parents[if is_same_beloved { 0 } else { 1 }], 3))
+  table.everyone_plays(:seal)
+
+  proposals = table.turn.news.filter(line => line.contains(" proposes to "))
+  expect proposals[0].contains(" Cedar proposes")
+  was_first_accepted = proposals[0].ends_with("YES!")
+  expect proposals.size == if was_first_accepted { 1 } else { 2 }
+  expect table.game.family("Birch").coins == if was_first_accepted { 10 } else { 7 }
+}
+
+test "a courtship needs a rival's parent-to-be and the coins, and can be called off" {
+  var table = table_at_wills()
+  (ours, theirs) = (table.cradles("Alder")[0], table.cradles("Birch")[0])
+  table.game.family("Alder").coins = 1
+  expect table.refusal("Alder", court(ours.parents[0], 0))
+    == "{ours.parents[0]} is in your own family."
+  expect table.refusal("Alder", court(theirs.name, 0)) is not none
+  expect table.refusal("Alder", court(theirs.parents[0], 2)) == "you have only 1 coin."
+
+  table.play("Alder", court(theirs.parents[0], 1))
+  table.play("Alder", :court(none))
+  table.everyone_plays(:seal)
+  expect not table.has_news("proposes")
+}
+
+test "first cousins don't marry" (seed: Int) {
+  var table = table_at_wills(seed)
+  cradle = table.cradles("Alder")[0]
+  table.play("Birch", court(cradle.parents[0], 3))
+  table.everyone_plays(:seal)
+
+  if table.has_news("YES!") {
+    fostered = table.game.youngsters_of("Alder").filter(child => child.parents.is_empty())
+    expect table.game.suitors("Alder", cradle.name) == fostered.map(child => child.name)
+  }
 }

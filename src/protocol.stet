@@ -1,5 +1,5 @@
 // Parses a player's line into a request.
-import ./game { Move }
+import ./game { Courtship, Gift, max_gift, Move }
 import ./hills { DiceCount }
 import ./names { Name }
 import ./refusal { Refusal }
@@ -51,6 +51,10 @@ fn parse_move(words: [Str]) -> Move {
     ["rest"] => :rest
     ["roll", count] => :roll(parse_dice_count(count))
     ["will", sled, ..] => :will(names.parse(sled), words[2..].map(heir => names.parse(heir)))
+    ["court", "nobody"] => :court(none)
+    ["court", beloved] => :court(Courtship { beloved: names.parse(beloved), gift: 0 })
+    ["court", beloved, gift] =>
+      :court(Courtship { beloved: names.parse(beloved), gift: parse_gift(gift) })
     ["seal"] => :seal
     else => fail Refusal("I don't know that command.")
   }
@@ -58,6 +62,11 @@ fn parse_move(words: [Str]) -> Move {
 
 fn parse_slot(word: Str) -> Slot {
   Slot.from_name(word) else fail Refusal("a part is left, right, front or back.")
+}
+
+fn parse_gift(word: Str) -> Gift {
+  if word.parse_digits(10) is some(number) and Gift.of(number) is some(gift) { return gift }
+  fail Refusal("a gift is 0 to {max_gift} coins.")
 }
 
 fn parse_dice_count(word: Str) -> DiceCount {

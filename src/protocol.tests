@@ -12,3 +12,6 @@ expect parse("roll {each("0", "5", "-1", "two", "99999999999999999999")}") fails
 expect parse("swap comet gale Back") == :command(:play(:job(:swap("Comet", "Gale", :back))))
 expect parse("mend comet rope") fails Refusal { .. }
 expect parse("will comet ada bo") == :command(:play(:will("Comet", ["Ada", "Bo"])))
+expect parse("court nobody") == :command(:play(:court(none)))
+expect parse("court ada 3") == :command(:play(:court(Courtship { beloved: "Ada", gift: 3 })))
+expect parse("court ada {each("4", "-1")}") fails Refusal { .. }

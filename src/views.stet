@@ -1,5 +1,5 @@
 // What one family is shown of a game. Another family's choices in this step never appear here.
-import ./game { coins_text, Game, Race, Succession, will_text, Workshop }
+import ./game { coins_text, courtship_text, Game, Race, Succession, will_text, Workshop }
 import ./hills { DiceCount }
 import ./names { Name }
 import ./sleds { Sled, Slot }
@@ -24,7 +24,7 @@ fn question(game: Game) -> Text {
     :workshop(_) =>
       "> race [SLED [CHILD]], or rest. First you may mend, replace, swap, fetch or build."
     :race(_) => "> roll 1, 2, 3 or 4."
-    :wills(_) => "> will SLED HEIR [HEIR ...], and then seal."
+    :wills(_) => "> will SLED HEIR [HEIR ...], and court PARENT [COINS]. Then seal."
     :over => panic("nobody has to choose once the game is over")
   }
 }
@@ -94,6 +94,7 @@ fn succession_lines(game: Game, family: Name, succession: Succession) -> List<Te
     lines.push("  {will_text(sled.name, plans.wills.get(sled.name) else [])}")
   }
 
+  lines.push("  {courtship_text(plans.courtship)}")
   lines
 }
 

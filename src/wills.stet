@@ -8,7 +8,11 @@ const foster_age = 7
 pub data Cradle { name: Name, parents: List<Name> }
 
 // What one family has decided in secret. `wills` has each sled's heirs, in order.
-pub data Plans { wills: Map<Name, List<Name>> = Map(), is_sealed: Bool = false }
+pub data Plans {
+  wills: Map<Name, List<Name>> = Map(),
+  courtship: Courtship? = none,
+  is_sealed: Bool = false,
+}
 
 pub type Succession { pub readonly cradles: List<Cradle>, plans: Map<Name, Plans> = Map() }
 
@@ -90,6 +94,8 @@ fn Game.seal(edit self, family: Name, edit turn: Turn) -> List<Text> {
 }
 
 fn Game.begin_next_generation(edit self, take succession: Succession, edit turn: Turn) {
+  @hold_weddings(edit succession, edit turn)
+
   @year = @generation_began() + years_per_generation
   turn.announce("")
   turn.announce("=== {@year}: generation {@generation()} of {generation_count} ===")
@@ -101,6 +107,7 @@ fn Game.begin_next_generation(edit self, take succession: Succession, edit turn:
   turn.announce("")
   turn.announce("--- The wills are read ---")
   for at in 0..@sleds.size {
+    // A sled that has married into another family still follows the will that was written for it.
     name = @sleds[at].name
     will = succession.plans.values().filter_map(plans => plans.wills.get(name)).first() else []
     @bequeath(at, will, edit turn)
