@@ -142,6 +142,8 @@ fn Game.end_winter(edit self, edit turn: Turn) {
   if @winter() == winters_per_generation {
     if @generation() < generation_count { return @open_wills(edit turn) }
     @phase = :over
+    turn.announce("")
+    turn.announce("=== The last snow melts, and the sleds tell their stories. ===")
     return
   }
 
@@ -188,13 +190,18 @@ pub fn Game.sled(self, name: Name) -> edit Sled {
   @sleds.first_where(sled => sled.name == name) else panic("a sled never leaves the game")
 }
 
-// Every move that names a sled finds it here. Returns its position in `sleds`.
+// Finds a sled that a player has named. Returns its position in `sleds`.
+pub fn Game.named_sled(self, name: Name) -> Int {
+  @find_sled(name) else fail Refusal("there's no sled called {name}.")
+}
+
+// Every move that names a sled finds it here.
 fn Game.own_sled(self, family: Name, name: Name) -> Int {
   claim if succeeds {
     @sleds[result].name == name and @sleds[result].keeper.family() == family
   }
 
-  at = @find_sled(name) else fail Refusal("there's no sled called {name}.")
+  at = @named_sled(name)
   holder = @sleds[at].keeper.family()
   if holder != family { fail Refusal("{name} belongs to the {holder} family.") }
   at

@@ -162,3 +162,20 @@ test "whatever fails, a move that was answered is kept" {
     expect was_kept or (was_dropped and not reply.contains("Waiting for"))
   })
 }
+
+test "a game runs through four generations, and ends with every sled's story and the scores" {
+  with_server(() => {
+    _ = start_game()
+    expect send("alder", "story zephyr") == "Sorry, there's no sled called Zephyr.\n"
+    for generation in 1..=3 {
+      for _ in 0..3 { _ = trio_sends("rest") }
+      expect trio_sends("seal").contains("generation {generation + 1} of 4")
+    }
+
+    for _ in 0..2 { _ = trio_sends("rest") }
+    ending = trio_sends("rest")
+    expect ending.count("~~~ The story of") == 6
+    expect ending.contains(send("birch", "scores")) and ending.ends_with("!\n")
+    expect send("alder", "race") == "Sorry, the game is over.\n"
+  })
+}

@@ -17,7 +17,7 @@ pub type SeatRequest =
 pub type Command = say(message: Text) | leave | start | play(Move)
 
 // What a seated player can ask to see.
-pub type Query = look | families
+pub type Query = look | families | scores | story(sled: Name)
 
 // Returns none for a blank line.
 pub fn parse(line: [u8]) -> Request? {
@@ -32,6 +32,8 @@ pub fn parse(line: [u8]) -> Request? {
     ["start"] => :command(:start)
     ["look"] => :query(:look)
     ["families"] => :query(:families)
+    ["scores"] => :query(:scores)
+    ["story", sled] => :query(:story(names.parse(sled)))
     ["quit"] => :quit
     words => :command(:play(parse_move(words)))
   }

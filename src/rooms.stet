@@ -6,6 +6,7 @@ import ./game { Game, max_families, Move, min_families }
 import ./names { Name }
 import ./protocol { Command, Query }
 import ./refusal { Refusal }
+import ./stories
 import ./turn { Turn }
 import ./views
 
@@ -105,5 +106,7 @@ pub fn Room.answer(self, ticket: Ticket, query: Query) -> List<Text> {
   match query {
     :look => views.prompt(game, family)
     :families => views.all_families(game)
+    :scores => views.scores(game)
+    :story(sled) => stories.tell(game.sleds[game.named_sled(sled)])
   }
 }

@@ -2,7 +2,9 @@
 import ./game { coins_text, courtship_text, Game, Race, Succession, will_text, Workshop }
 import ./hills { DiceCount }
 import ./names { Name }
+import ./scoring
 import ./sleds { Sled, Slot }
+import ./stories
 
 // What the family needs for this step. If they have a choice to make, the last line starts with
 // ">".
@@ -11,7 +13,7 @@ pub fn prompt(game: Game, family: Name) -> List<Text> {
     :workshop(workshop) => workshop_lines(game, family, workshop)
     :race(race) => race_lines(game, family, race)
     :wills(succession) => succession_lines(game, family, succession)
-    :over => return ["The game is over."]
+    :over => return ending(game)
   }
 
   [""] + situation + [if game.must_choose(family) { question(game) } else { waiting_line(game) }]
@@ -133,4 +135,23 @@ fn wear_line(sled: Sled) -> Text {
 
 pub fn all_families(game: Game) -> List<Text> {
   game.families.flat_map(family => household(game, family.name))
+}
+
+pub fn scores(game: Game) -> List<Text> {
+  rows = scoring.standings(game).map(score => {
+    cells = [score.ribbons, score.history, score.parts, score.total()].map(n => "{n}".pad_start(9))
+    "{score.family.pad_end(16)}{cells.join("")}"
+  })
+
+  ["Family            Ribbons  History    Parts    Total"] + rows
+}
+
+fn ending(game: Game) -> List<Text> {
+  winners = scoring.winners(scoring.standings(game))
+  verdict: Text = match winners[..] {
+    [winner] => "The {winner} family wins!"
+    else => "The {winners.join(" and ")} families share the win!"
+  }
+
+  game.sleds.flat_map(sled => stories.tell(sled)) + [""] + scores(game) + ["", verdict]
 }
