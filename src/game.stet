@@ -24,7 +24,12 @@ const years_per_generation = 30
 const starting_coins = 2
 const coins_per_winter = 2
 
-pub data Family { name: Name, coins: Size = starting_coins, ribbons: Int = 0 }
+pub data Family {
+  name: Name,
+  coins: Size = starting_coins,
+  ribbons: Int = 0,
+  is_away: Bool = false,
+}
 
 pub type Phase = workshop(Workshop) | race(Race) | wills(Succession) | over
 
@@ -84,10 +89,17 @@ fn Game.new_sled_name(self, edit turn: Turn) -> Name {
 
 // ## Playing
 
-// Returns the lines that only this family is told.
+// Returns the lines that only this family is told. A family that was away is back once it moves.
 pub fn Game.play(edit self, family: Name, move: Move, edit turn: Turn) -> List<Text> {
+  @mark_away(family, false, edit turn)
+  reply = @make_move(family, move, edit turn)
+  @advance(edit turn)
+  reply
+}
+
+fn Game.make_move(edit self, family: Name, move: Move, edit turn: Turn) -> List<Text> {
   if @phase is :over { fail Refusal("the game is over.") }
-  reply: List<Text> = match move {
+  match move {
     :job(job) => @do_job(family, job, edit turn)
     :enter(sled, rider) => @enter_race(family, sled, rider, edit turn)
     :rest => @rest(family, edit turn)
@@ -96,13 +108,34 @@ pub fn Game.play(edit self, family: Name, move: Move, edit turn: Turn) -> List<T
     :court(courtship) => @court(family, courtship)
     :seal => @seal(family, edit turn)
   }
-
-  @advance(edit turn)
-  reply
 }
 
-// The families that have yet to choose in this step.
-pub fn Game.awaited(self) -> List<Name> { @family_names().filter(family => @must_choose(family)) }
+// Nobody waits for a family that's away.
+pub fn Game.set_away(edit self, families: [Name], is_away: Bool, edit turn: Turn) {
+  for family in families { @mark_away(family, is_away, edit turn) }
+  @advance(edit turn)
+}
+
+fn Game.mark_away(edit self, family: Name, is_away: Bool, edit turn: Turn) {
+  if @family(family).is_away == is_away { return }
+  @family(family).is_away = is_away
+  turn.announce("The {family} family is {if is_away { "away" } else { "back" }}.")
+}
+
+// What's played for a family that's away. It spends nothing, and leaves their wills as they are.
+fn Game.cautious_move(self, family: Name) -> Move {
+  match @phase {
+    :workshop(_) => if @soundest_sled(family) is none { :rest } else { :enter(none, none) }
+    :race(_) => :roll(2)
+    :wills(_) => :seal
+    :over => panic("nobody has to choose once the game is over")
+  }
+}
+
+// The families that this step is waiting for.
+pub fn Game.awaited(self) -> List<Name> {
+  @family_names().filter(family => @must_choose(family) and not @family(family).is_away)
+}
 
 pub fn Game.must_choose(self, family: Name) -> Bool {
   match @phase {
@@ -113,8 +146,15 @@ pub fn Game.must_choose(self, family: Name) -> Bool {
   }
 }
 
+// Settles every step that isn't waiting for anyone. If everyone is away, the game stands still.
 fn Game.advance(edit self, edit turn: Turn) {
-  while @awaited().is_empty() {
+  while @awaited().is_empty() and @families.any(family => not family.is_away) {
+    for family in @family_names().filter(family => @must_choose(family)) {
+      _ = @make_move(family, @cautious_move(family), edit turn) catch refusal {
+        panic("a cautious move was refused: {refusal.reason}")
+      }
+    }
+
     match @phase {
       :workshop(workshop) => @start_race(copy workshop, edit turn)
       :race(race) => @run_stretch(race, edit turn)

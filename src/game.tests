@@ -379,3 +379,17 @@ test "first cousins don't marry" (seed: Int) {
     expect table.game.suitors("Alder", cradle.name) == fostered.map(child => child.name)
   }
 }
+
+// ## Absent families
+
+test "a family that's away spends nothing, and the will that it had written stands" {
+  var table = table_at_wills()
+  (sled, heir) = (table.new_sled("Alder"), table.cradles("Alder")[1].name)
+  table.play("Alder", :will(sled, [heir]))
+  table.game.set_away(["Alder"], true, edit table.turn)
+  table.everyone_plays(:seal)
+  expect table.has_news("{sled} is left to {heir}.")
+
+  table.everyone_plays(:rest)
+  expect table.game.year == 1936 and table.game.family("Alder").coins == 12
+}

@@ -1,6 +1,6 @@
 // These tests run the real main on a simulated network, disk and clock.
 import tasks
-import server/scenarios { power_loss, start, write_bytes }
+import server/scenarios { power_loss, start, wait, write_bytes }
 
 with scenarios
 
@@ -177,5 +177,47 @@ test "a game runs through four generations, and ends with every sled's story and
     expect ending.count("~~~ The story of") == 6
     expect ending.contains(send("birch", "scores")) and ending.ends_with("!\n")
     expect send("alder", "race") == "Sorry, the game is over.\n"
+  })
+}
+
+test "a slow family is warned, has a minute, is played for, and can come back" {
+  with_server(() => {
+    _ = start_game()
+    expect send("alder", "hurry") == "Sorry, make your own choice first.\n"
+    for family in ["birch", "alder"] { _ = send(family, "race") }
+    expect send("alder", "hurry").starts_with("Hurry up, Cedar!")
+    wait(55s)
+    expect send("alder", "hurry") == "Sorry, their minute isn't up yet.\n"
+    wait(5s)
+    expect send("alder", "hurry").starts_with("The Cedar family is away.\n")
+
+    expect receive("cedar").ends_with("Type `back`.\n")
+    expect send("cedar", "hurry") == "Sorry, you're away yourself. Type `back`.\n"
+    expect send("alder", "roll 1").ends_with("Waiting for Birch.\n")
+    expect send("cedar", "back").contains("> roll 1, 2, 3 or 4.\n")
+    expect send("birch", "roll 1").ends_with("Waiting for Cedar.\n")
+  })
+}
+
+test "a warning from an earlier step doesn't count" {
+  with_server(() => {
+    _ = start_game()
+    _ = send("alder", "rest")
+    _ = send("alder", "hurry")
+    wait(2m)
+    for family in ["birch", "cedar", "alder"] { _ = send(family, "rest") }
+    expect send("alder", "hurry").starts_with("Hurry up, Birch, Cedar!")
+  })
+}
+
+test "a game stands still when everyone has left, and their keys still work" {
+  with_server(() => {
+    keys = start_game()
+    for family in trio {
+      expect send(family, "leave").ends_with("You are no longer at a table.\n")
+    }
+
+    expect send("alder", keys[0].resume_line).contains("The course in 1905:")
+    expect send("alder", "race").ends_with("> roll 1, 2, 3 or 4.\n")
   })
 }

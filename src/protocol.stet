@@ -14,7 +14,7 @@ pub type SeatRequest =
   | resume(code: Text, key: Text)
 
 // What a seated player can change.
-pub type Command = say(message: Text) | leave | start | play(Move)
+pub type Command = say(message: Text) | leave | back | hurry | start | play(Move)
 
 // What a seated player can ask to see.
 pub type Query = look | families | scores | story(sled: Name)
@@ -29,6 +29,8 @@ pub fn parse(line: [u8]) -> Request? {
     ["resume", code, key] => :sit(:resume(code.upper_ascii(), key))
     ["say", _, ..] => :command(:say(parse_message(text.trim()["say".size..].trim())))
     ["leave"] => :command(:leave)
+    ["back"] => :command(:back)
+    ["hurry"] => :command(:hurry)
     ["start"] => :command(:start)
     ["look"] => :query(:look)
     ["families"] => :query(:families)

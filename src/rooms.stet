@@ -29,11 +29,17 @@ pub fn new_code() -> Text {
 
 pub fn new_key() -> Text { codec.hex(Random.bytes(16)) }
 
+const grace_period = 60s
+
+// The families that were told to hurry in one step of the game.
+data Warning { step: Int, families: List<Name>, given: Moment }
+
 data Seat { family: Name, key_hash: [u8; 32] }
 
 pub type Room {
   seats: List<Seat> = [],
   pub readonly game: Game? = none,
+  warning: Warning? = none,
   pub news_count: Int = 0,  // How many lines of news it has ever had.
 } where seats.size <= max_families
 
@@ -59,11 +65,19 @@ pub fn Room.join(edit self, family: Name, ticket: Ticket, edit turn: Turn) {
 }
 
 // Runs a command for the family that holds this ticket, and returns what only they are told.
-pub fn Room.run(edit self, ticket: Ticket, command: Command, edit turn: Turn) -> List<Text> {
+pub fn Room.run(
+  edit self,
+  ticket: Ticket,
+  command: Command,
+  now: Moment,
+  edit turn: Turn,
+) -> List<Text> {
   family = @seated_family(ticket)
   match command {
     :say(message) => turn.announce("[{family}] {message}")
     :leave => @leave(family, edit turn)
+    :back => return @come_back(family, edit turn)
+    :hurry => @hurry(family, now, edit turn)
     :start => @start(edit turn)
     :play(move) => return @play(family, move, edit turn)
   }
@@ -75,10 +89,41 @@ fn Room.seated_family(self, ticket: Ticket) -> Name {
   @family_with(ticket) else fail Refusal("you no longer have a seat.")
 }
 
+// Once the game has started, the seat is kept, and its key still works.
 fn Room.leave(edit self, family: Name, edit turn: Turn) {
-  if @game is not none { fail Refusal("the game has started.") }
+  if edit @game is some(game) { return game.set_away([family], true, edit turn) }
   @seats.retain(seat => seat.family != family)
   turn.announce("The {family} family leaves the table.")
+}
+
+fn Room.come_back(edit self, family: Name, edit turn: Turn) -> List<Text> {
+  edit game = @game else fail Refusal("the game hasn't started.")
+  if not game.family(family).is_away { fail Refusal("you aren't away.") }
+  step = game.step
+  game.set_away([family], false, edit turn)
+  if game.step == step { views.prompt(game, family) } else { [] }
+}
+
+// The first `hurry` in a step is a warning. Another, after the grace period, goes on without them.
+fn Room.hurry(edit self, family: Name, now: Moment, edit turn: Turn) {
+  edit game = @game else fail Refusal("the game hasn't started.")
+  if game.phase is :over { fail Refusal("the game is over.") }
+  if game.family(family).is_away { fail Refusal("you're away yourself. Type `back`.") }
+  if game.must_choose(family) { fail Refusal("make your own choice first.") }
+
+  awaited = game.awaited()
+  if @warning is some(warning) and warning.step == game.step {
+    late = awaited.filter(name => warning.families.has(name))
+    if not late.is_empty() {
+      if now < warning.given + grace_period { fail Refusal("their minute isn't up yet.") }
+      return game.set_away(late, true, edit turn)
+    }
+  }
+
+  @warning = Warning { step: game.step, families: awaited, given: now }
+  turn.announce(
+    "Hurry up, {awaited.join(", ")}! In a minute, another `hurry` will go on without you."
+  )
 }
 
 fn Room.start(edit self, edit turn: Turn) {

@@ -7,6 +7,8 @@ import ./rooms { Ticket }
 import ./state { database, State }
 import ./views
 
+const recap_lines = 20  // How much old news a player sees on resuming.
+
 pub type Session { pub readonly ticket: Ticket, news_shown: Int, step_shown: Int? = none }
 
 // Finds or makes a seat. Returns its session, and the lines that greet the player.
@@ -18,7 +20,8 @@ pub fn sit(request: SeatRequest) -> (Session, List<Text>) {
       ticket = Ticket(code, key)
       room = database.state().room(code)
       family = room.family_with(ticket) else fail Refusal("that key doesn't fit that table.")
-      (Session { ticket, news_shown: room.news_count }, ["Welcome back, {family} family."])
+      news_shown = max(room.news_count - recap_lines, 0)
+      (Session { ticket, news_shown }, ["Welcome back, {family} family."])
     }
   }
 }

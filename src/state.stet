@@ -41,9 +41,9 @@ pub fn State.join(edit self, family: Name, ticket: Ticket) {
 }
 
 // Returns the lines that only this player is told.
-pub fn State.run(edit self, ticket: Ticket, command: Command) -> List<Text> {
+pub fn State.run(edit self, ticket: Ticket, command: Command, now: Moment) -> List<Text> {
   var room = @room(ticket.code), turn = new_turn()
-  reply = room.run(ticket, command, edit turn)
+  reply = room.run(ticket, command, now, edit turn)
   @save_room(ticket.code, room, turn.news)
   reply
 }

@@ -22,6 +22,8 @@ const welcome = """
   Type `new FAMILY` to open a table, or `join CODE FAMILY` to sit at a friend's.
   """
 
+const no_table = "You are no longer at a table."
+
 pub fn handle_connection(edit connection: listener.Connection) {
   send_lines(edit connection, [welcome])
   var seat: Session? = none
@@ -55,7 +57,7 @@ fn next_line(edit connection: listener.Connection, edit seat: Session?) -> List<
 
   unseen = session.catch_up(database.state()) else {
     seat = none
-    send_lines(edit connection, ["You are no longer at a table."])
+    send_lines(edit connection, [no_table])
     return none
   }
 
@@ -80,7 +82,10 @@ fn respond(request: Request, edit seat: Session?) -> List<Text> {
     }
     :command(command) => {
       ticket = ticket_of(seat)
-      database.change(rules.no_caller(), (state, _) => state.run(ticket, command))
+      reply = database.change(rules.no_caller(), (state, tx) => state.run(ticket, command, tx.now))
+      if command is not :leave { return reply }
+      seat = none
+      [no_table]
     }
     :query(query) => {
       ticket = ticket_of(seat)

@@ -16,7 +16,12 @@ pub fn prompt(game: Game, family: Name) -> List<Text> {
     :over => return ending(game)
   }
 
-  [""] + situation + [if game.must_choose(family) { question(game) } else { waiting_line(game) }]
+  [""] + situation + [next_action(game, family)]
+}
+
+fn next_action(game: Game, family: Name) -> Text {
+  if game.family(family).is_away { return "You're away, so nobody waits for you. Type `back`." }
+  if game.must_choose(family) { question(game) } else { waiting_line(game) }
 }
 
 pub fn waiting_line(game: Game) -> Text { "Waiting for {game.awaited().join(", ")}." }
