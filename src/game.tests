@@ -1,3 +1,5 @@
+import random
+import ./audit
 import ./views
 
 const three_families: List<Name> = ["Alder", "Birch", "Cedar"]
@@ -392,4 +394,102 @@ test "a family that's away spends nothing, and the will that it had written stan
 
   table.everyone_plays(:rest)
   expect table.game.year == 1936 and table.game.family("Alder").coins == 12
+}
+
+// ## Whole games, played at random
+
+fn pick<T: Copy>(edit luck: random.Rng, choices: [T]) -> T {
+  luck.choice(choices) else panic("none")
+}
+
+// Most of these are legal. The rest name a rival's sled or child, or cost too much.
+fn random_move(game: Game, family: Name, edit luck: random.Rng) -> Move {
+  own_sleds = game.sleds_of(family).map(sled => sled.name)
+  sled_names = own_sleds + own_sleds + [pick(edit luck, game.sleds).name]
+  (sled, other) = (pick(edit luck, sled_names), pick(edit luck, sled_names))
+  slot = pick(edit luck, Slot.all)
+  child = pick(edit luck, game.youngsters_of(family) + [pick(edit luck, game.tree.everyone())]).name
+
+  match game.phase {
+    :workshop(_) => match luck.below(12) {
+      0 => :job(:mend(sled, slot))
+      1 => :job(:replace(sled, slot))
+      2 => :job(:swap(sled, other, slot))
+      3 => :job(:build(names.pick(names.for_sleds, _ => false, edit luck), child))
+      4 | 5 => :job(:fetch(sled, child))
+      6 => :rest
+      else => :enter(sled, child)
+    }
+    :wills(succession) => match luck.below(5) {
+      0 => :seal
+      1 | 2 => court(pick(edit luck, succession.cradles).parents[0], luck.between(0, 3))
+      else => :will(sled, luck.sample(succession.cradles, luck.between(0, 3)).map(it => it.name))
+    }
+    else => :roll(luck.between(1, 4))
+  }
+}
+
+// Within a step, a move touches nothing of a rival's, and tells them nothing of a will or a throw.
+fn expect_rivals_untouched(before: Game, after: Game, family: Name, move: Move) {
+  for rival in before.family_names().filter(name => name != family) {
+    expect after.family(rival) == before.family(rival)
+    expect after.sleds_of(rival) == before.sleds_of(rival)
+    if move is :will(..) | :court(_) {
+      expect views.prompt(after, rival) == views.prompt(before, rival)
+    }
+  }
+}
+
+// Checks where each sled went by the spec's words, given the wills as the players wrote them.
+fn expect_fair_inheritance(before: Game, after: Game, wills: Map<Name, List<Name>>) {
+  young = after.tree.everyone().filter(person => after.year - person.born <= 12)
+  for sled in before.sleds {
+    keeper = after.sled(sled.name).keeper
+    owner = sled.owner() else {
+      expect keeper == sled.keeper
+      continue
+    }
+
+    will = wills.get(sled.name) else []
+    named = will.filter_map(name => young.filter(person => person.name == name).first())
+    relatives = young
+      .filter(person => after.tree.kinship(owner, person.name) is not none)
+      .sorted_by(person => (after.tree.kinship(owner, person.name) else 0, person.born))
+    expect keeper == match (named + relatives).first() {
+      some(heir) => :owner(heir.name, heir.family)
+      none => :attic(after.tree.person(owner).family)
+    }
+  }
+}
+
+fn play_at_random(seed: Int, families: [Name]) {
+  var table = Table(seed, families), luck = random.stream(seed, 1), wills = Map<Name, List<Name>>()
+  while table.game.phase is not :over {
+    before = copy table.game
+    family = pick(edit luck, before.awaited())
+    move = random_move(before, family, edit luck)
+    table.turn = Turn(luck.next())
+    if table.refusal(family, move) is not none { continue }
+
+    after = table.game
+    expect audit.has_each_sled_in_one_place(after) and audit.keeps_every_story(before, after)
+    if move is :will(sled, heirs) { wills[sled] = heirs }
+    if move is :will(..) | :court(_) { expect table.turn.news.is_empty() }
+    if after.step == before.step {
+      expect_rivals_untouched(before, after, family, move)
+    } else if before.phase is :wills(_) {
+      expect_fair_inheritance(before, after, wills)
+      wills.clear()
+    }
+  }
+
+  expect table.game.year == 1997
+  ending = views.prompt(table.game, families[0])
+  for sled in table.game.sleds { expect ending.has("~~~ The story of {sled.name} ~~~") }
+}
+
+test "whatever the families try, the game ends and its rules hold" {
+  set_time_limit(120s)
+  all_families: List<Name> = ["Alder", "Birch", "Cedar", "Dahl", "Elm"]
+  for seed in 0..60 { play_at_random(seed, all_families[..3 + seed % 3]) }
 }

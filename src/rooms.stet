@@ -85,6 +85,10 @@ pub fn Room.run(
   []
 }
 
+pub fn Room.started_game(self) -> edit Game fails Refusal {
+  @game else fail Refusal("the game hasn't started.")
+}
+
 fn Room.seated_family(self, ticket: Ticket) -> Name {
   @family_with(ticket) else fail Refusal("you no longer have a seat.")
 }
@@ -97,7 +101,7 @@ fn Room.leave(edit self, family: Name, edit turn: Turn) {
 }
 
 fn Room.come_back(edit self, family: Name, edit turn: Turn) -> List<Text> {
-  edit game = @game else fail Refusal("the game hasn't started.")
+  edit game = @started_game()
   if not game.family(family).is_away { fail Refusal("you aren't away.") }
   step = game.step
   game.set_away([family], false, edit turn)
@@ -106,7 +110,7 @@ fn Room.come_back(edit self, family: Name, edit turn: Turn) -> List<Text> {
 
 // The first `hurry` in a step is a warning. Another, after the grace period, goes on without them.
 fn Room.hurry(edit self, family: Name, now: Moment, edit turn: Turn) {
-  edit game = @game else fail Refusal("the game hasn't started.")
+  edit game = @started_game()
   if game.phase is :over { fail Refusal("the game is over.") }
   if game.family(family).is_away { fail Refusal("you're away yourself. Type `back`.") }
   if game.must_choose(family) { fail Refusal("make your own choice first.") }
@@ -133,7 +137,7 @@ fn Room.start(edit self, edit turn: Turn) {
 }
 
 fn Room.play(edit self, family: Name, move: Move, edit turn: Turn) -> List<Text> {
-  edit game = @game else fail Refusal("the game hasn't started.")
+  edit game = @started_game()
   step = game.step
   var reply = game.play(family, move, edit turn)
   if game.step == step and not game.must_choose(family) { reply.push(views.waiting_line(game)) }

@@ -1,6 +1,7 @@
 // The stored data, and the rules that every change to it has to follow.
 import server/saved_state
 import server/store
+import ./audit
 import ./names { Name }
 import ./protocol { Command }
 import ./refusal { Refusal }
@@ -20,7 +21,22 @@ pub State is store.Tables
 pub const database = saved_state.Database<State>.new()
 
 pub State is saved_state.Stored {
-  fn rules(_before: State, _after: State, edit _tx: saved_state.Tx) {}
+  // This runs after every change, and nothing is saved if a rule is broken.
+  fn rules(before: State, after: State, edit tx: saved_state.Tx) {
+    sleds_are_placed = after.rooms.all_changes(before.rooms, (_, _, room) => {
+      audit.has_each_sled_in_one_place(room?.game else return true)
+    })
+
+    tx.guard_rule("every sled has exactly one owner or sits in one attic", sleds_are_placed)
+
+    stories_are_kept = after.rooms.all_changes(before.rooms, (_, old_room, new_room) => {
+      earlier = old_room?.game else return true
+      room = new_room else return true
+      room.game is some(later) and audit.keeps_every_story(earlier, later)
+    })
+
+    tx.guard_rule("no sled is lost, and none forgets its story", stories_are_kept)
+  }
 }
 
 // Opens an empty room, and returns its code.
