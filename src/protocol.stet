@@ -1,11 +1,12 @@
 // Parses a player's line into a request.
 import ./game { Courtship, Gift, max_gift, Move }
+import ./help
 import ./hills { DiceCount }
 import ./names { Name }
 import ./refusal { Refusal }
 import ./sleds { Slot }
 
-pub type Request = sit(SeatRequest) | command(Command) | query(Query) | quit
+pub type Request = sit(SeatRequest) | command(Command) | query(Query) | help | rules | quit
 
 // The ways to get a seat.
 pub type SeatRequest =
@@ -36,6 +37,8 @@ pub fn parse(line: [u8]) -> Request? {
     ["families"] => :query(:families)
     ["scores"] => :query(:scores)
     ["story", sled] => :query(:story(names.parse(sled)))
+    ["help"] => :help
+    ["rules"] => :rules
     ["quit"] => :quit
     words => :command(:play(parse_move(words)))
   }
@@ -60,7 +63,8 @@ fn parse_move(words: [Str]) -> Move {
     ["court", beloved, gift] =>
       :court(Courtship { beloved: names.parse(beloved), gift: parse_gift(gift) })
     ["seal"] => :seal
-    else => fail Refusal("I don't know that command.")
+    [command, ..] if help.usage(command) is some(form) => fail Refusal("that one goes: {form}")
+    else => fail Refusal("I don't know that command. Type `help`.")
   }
 }
 

@@ -3,6 +3,7 @@ import error
 import net
 import server/listener
 import server/rules
+import ./help
 import ./protocol { Request }
 import ./refusal { Refusal }
 import ./rooms { Ticket }
@@ -17,15 +18,10 @@ pub const options: listener.Options = listener.Options {
   shutdown_timeout: 4s,
 }
 
-const welcome = """
-  THE FAMILY SLED
-  Type `new FAMILY` to open a table, or `join CODE FAMILY` to sit at a friend's.
-  """
-
 const no_table = "You are no longer at a table."
 
 pub fn handle_connection(edit connection: listener.Connection) {
-  send_lines(edit connection, [welcome])
+  send_lines(edit connection, [help.welcome])
   var seat: Session? = none
   loop {
     line = next_line(edit connection, edit seat) else continue
@@ -73,6 +69,8 @@ fn next_line(edit connection: listener.Connection, edit seat: Session?) -> List<
 
 fn respond(request: Request, edit seat: Session?) -> List<Text> {
   match request {
+    :help => [help.commands]
+    :rules => [help.rules]
     :quit => ["Goodbye."]
     :sit(wanted) => {
       if seat is not none { fail Refusal("you're already at a table.") }
