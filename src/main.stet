@@ -6,6 +6,7 @@ import net
 import system
 import tasks
 import server/listener
+import server/rules
 import server/saved_state
 import ./state { database }
 import ./talk
@@ -23,8 +24,23 @@ fn run_listener(address: net.Address) {
     port => Console.line("listening on {address.line_with_port(port)}"),
     connection => talk.handle_connection(edit connection),
     talk.send_goodbye,
+    background: close_abandoned_rooms,
   )
   if not has_listened { tasks.quit(1) }
+}
+
+fn close_abandoned_rooms() {
+  while tasks.sleep(1h) is :woke {
+    for code in database.state().abandoned_rooms(Clock.now()) {
+      database.change(
+        rules.no_caller(),
+        (state, tx) => state.close_if_abandoned(code, tx.now),
+      ) catch e {
+        Log.line("can't close an abandoned table: {e}")
+        break
+      }
+    }
+  }
 }
 
 // The exit code is 2 for a bad option, 3 if the data is in use, 4 if it's damaged, and 1 for any

@@ -1,6 +1,6 @@
 // These tests run the real main on a simulated network, disk and clock.
 import tasks
-import server/scenarios { power_loss, start, wait, write_bytes }
+import server/scenarios { day, move_clock, power_loss, start, wait, write_bytes }
 
 with scenarios
 
@@ -219,5 +219,35 @@ test "a game stands still when everyone has left, and their keys still work" {
 
     expect send("alder", keys[0].resume_line).contains("The course in 1905:")
     expect send("alder", "race").ends_with("> roll 1, 2, 3 or 4.\n")
+  })
+}
+
+test "an unused table closes after a day, and an unused game after thirty" {
+  with_server(() => {
+    _ = start_game()
+    _ = seat(["dahl"])
+    move_clock(day * 29)
+    wait(61m, jumps: 5)
+    expect receive("dahl") == "You are no longer at a table.\n"
+    expect send("alder", "say Still here") == "[Alder] Still here\n"
+
+    move_clock(day * 29)
+    wait(61m, jumps: 5)
+    expect receive("alder") == ""
+    move_clock(day)
+    wait(61m, jumps: 5)
+    expect receive("alder") == "You are no longer at a table.\n"
+  })
+}
+
+test "one address can open only so many tables, and one seat can talk only so fast" {
+  with_server(() => {
+    _ = seat(["alder"])
+    flood = send("alder", "say hi\n".repeat(300))
+    expect flood.count("[Alder] hi") >= 200 and flood.contains("Sorry, that's too many commands.")
+
+    _ = receive("birch")  // The welcome comes well before the replies to so many lines.
+    replies = send("birch", "new birch\nleave\n".repeat(30))
+    expect replies.count("You are the Birch") == 29 and replies.contains("too many new tables")
   })
 }

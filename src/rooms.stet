@@ -30,6 +30,8 @@ pub fn new_code() -> Text {
 pub fn new_key() -> Text { codec.hex(Random.bytes(16)) }
 
 const grace_period = 60s
+const unstarted_lifetime = 24h
+const game_lifetime = 24h * 30
 
 // The families that were told to hurry in one step of the game.
 data Warning { step: Int, families: List<Name>, given: Moment }
@@ -40,12 +42,17 @@ pub type Room {
   seats: List<Seat> = [],
   pub readonly game: Game? = none,
   warning: Warning? = none,
+  pub last_used: Moment,
   pub news_count: Int = 0,  // How many lines of news it has ever had.
 } where seats.size <= max_families
 
 pub Room is store.Row
 
-pub fn Room.new() -> Room { Room {} }
+pub fn Room.new(now: Moment) -> Room { Room { last_used: now } }
+
+pub fn Room.is_abandoned(self, now: Moment) -> Bool {
+  now - @last_used > if @game is none { unstarted_lifetime } else { game_lifetime }
+}
 
 pub fn Room.families(self) -> List<Name> { @seats.map(seat => seat.family) }
 

@@ -29,10 +29,10 @@ pub fn sit(request: SeatRequest) -> (Session, List<Text>) {
 // With no code, the seat is at a new table.
 fn take_new_seat(wanted_code: Text?, family: Name) -> (Session, List<Text>) {
   key = rooms.new_key()
-  session = database.change(rules.no_caller(), (state, _) => {
-    ticket = Ticket(wanted_code else state.open_room(), key)
+  session = database.change(rules.no_caller(), (state, tx) => {
+    ticket = Ticket(wanted_code else state.open_room(tx.now), key)
     news_shown = state.room(ticket.code).news_count
-    state.join(family, ticket)
+    state.join(family, ticket, tx.now)
     Session { ticket, news_shown }
   })
 

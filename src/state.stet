@@ -8,7 +8,7 @@ import ./refusal { Refusal }
 import ./rooms { Room, Ticket }
 import ./turn { Turn }
 
-const max_rooms = 1_000
+const max_rooms = 5_000
 const max_news_lines = 500  // For each room. The longest announcement is much shorter than this.
 
 pub type State {
@@ -31,7 +31,7 @@ pub State is saved_state.Stored {
 
     stories_are_kept = after.rooms.all_changes(before.rooms, (_, old_room, new_room) => {
       earlier = old_room?.game else return true
-      room = new_room else return true
+      room = new_room else return old_room?.is_abandoned(tx.now) == true
       room.game is some(later) and audit.keeps_every_story(earlier, later)
     })
 
@@ -40,27 +40,27 @@ pub State is saved_state.Stored {
 }
 
 // Opens an empty room, and returns its code.
-pub fn State.open_room(edit self) -> Text {
+pub fn State.open_room(edit self, now: Moment) -> Text {
   if @rooms.size() >= max_rooms { fail Refusal("every table is in use. Try again later.") }
 
   var code = rooms.new_code()
   while @rooms.has(code) { code = rooms.new_code() }
 
-  @rooms.insert(code, Room())
+  @rooms.insert(code, Room(now))
   code
 }
 
-pub fn State.join(edit self, family: Name, ticket: Ticket) {
+pub fn State.join(edit self, family: Name, ticket: Ticket, now: Moment) {
   var room = @room(ticket.code), turn = new_turn()
   room.join(family, ticket, edit turn)
-  @save_room(ticket.code, room, turn.news)
+  @save_room(ticket.code, room, turn.news, now)
 }
 
 // Returns the lines that only this player is told.
 pub fn State.run(edit self, ticket: Ticket, command: Command, now: Moment) -> List<Text> {
   var room = @room(ticket.code), turn = new_turn()
   reply = room.run(ticket, command, now, edit turn)
-  @save_room(ticket.code, room, turn.news)
+  @save_room(ticket.code, room, turn.news, now)
   reply
 }
 
@@ -68,7 +68,7 @@ pub fn State.room(self, code: Str) -> Room {
   @rooms.get(code) else fail Refusal("there's no table with that code.")
 }
 
-fn State.save_room(edit self, code: Str, take room: Room, news: [Text]) {
+fn State.save_room(edit self, code: Str, take room: Room, news: [Text], now: Moment) {
   if room.families().is_empty() { return @remove_room(code) }
 
   for line in news {
@@ -77,7 +77,22 @@ fn State.save_room(edit self, code: Str, take room: Room, news: [Text]) {
     room.news_count += 1
   }
 
+  room.last_used = now
   @rooms.put(code, room)
+}
+
+pub fn State.abandoned_rooms(self, now: Moment) -> List<Text> {
+  var codes = List<Text>()
+  for row in @rooms.all() {
+    if row.value().is_abandoned(now) { codes.push(row.key()) }
+  }
+
+  codes
+}
+
+// A player may have come back since the room was listed, so this checks again.
+pub fn State.close_if_abandoned(edit self, code: Str, now: Moment) {
+  if @rooms.get(code) is some(room) and room.is_abandoned(now) { @remove_room(code) }
 }
 
 fn State.remove_room(edit self, code: Str) {

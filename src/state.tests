@@ -4,9 +4,9 @@ import ./sleds
 
 fn state_with_game() -> (State, Text) {
   var state = State {}
-  code = state.open_room()
+  code = state.open_room(Moment.epoch())
   for family in ["Alder", "Birch", "Cedar"] {
-    state.join(names.parse(family), Ticket(code, family))
+    state.join(names.parse(family), Ticket(code, family), Moment.epoch())
   }
 
   _ = state.run(Ticket(code, "Alder"), :start, Moment.epoch())
@@ -46,4 +46,24 @@ test "a sled can't be doubled, or lose its story" {
     name = game.sleds[0].name
     game.sled(name) = sleds.Sled(name, :attic("Alder"), 1905)
   })
+}
+
+test "a game can't be removed until it's abandoned, and then its news goes too" {
+  (before, code) = state_with_game()
+  days = each(30, 31)
+  var after = copy before, tx = saved_state.fake_tx("", Moment.epoch() + 24h * days)
+  after.remove_room(code)
+  saved_state.run_rules(before, after, edit tx)
+  expect (tx.broken_rule is none) == (days == 31) and after.news.size() == 0
+}
+
+test "only a room's latest news is kept" {
+  (fresh, code) = state_with_game()
+  var state = fresh
+  for n in 1..=600 {
+    _ = state.run(Ticket(code, "Alder"), :say("{n}"), Moment.epoch())
+  }
+
+  kept = state.news_from(code, 0)
+  expect kept.size == 500 and kept[0] == "[Alder] 101" and kept[499] == "[Alder] 600"
 }

@@ -1,7 +1,9 @@
 // Handles one connection. A command is answered only once what it changed is safely on disk.
+import codec
 import error
 import net
 import server/listener
+import server/rate
 import server/rules
 import ./help
 import ./protocol { Request }
@@ -11,6 +13,11 @@ import ./sessions { Session }
 import ./state { database }
 
 const max_line_size = 400
+
+// These keep one visitor from filling the server, guessing tables' codes or flooding a table.
+const new_tables = rate.Rate { name: "new tables", n: 30, per: 24h }
+const seat_requests = rate.Rate { name: "seat requests", n: 120, per: 1m }
+const seat_commands = rate.Rate { name: "commands", n: 5, per: 1s, burst: 200 }
 
 pub const options: listener.Options = listener.Options {
   idle_timeout: 10m,
@@ -30,7 +37,7 @@ pub fn handle_connection(edit connection: listener.Connection) {
       continue
     }
 
-    reply = respond(request else continue, edit seat) catch e {
+    reply = respond(request else continue, connection.source(), edit seat) catch e {
       match e {
         Refusal(refusal) => [apologize(refusal)]
         error.Error(failure) => [explain_failed_save(failure)]
@@ -67,19 +74,22 @@ fn next_line(edit connection: listener.Connection, edit seat: Session?) -> List<
   connection.read_line_or(max_line_size, news.key, () => news.is_due())
 }
 
-fn respond(request: Request, edit seat: Session?) -> List<Text> {
+fn respond(request: Request, source: u64, edit seat: Session?) -> List<Text> {
   match request {
     :help => [help.commands]
     :rules => [help.rules]
     :quit => ["Goodbye."]
     :sit(wanted) => {
       if seat is not none { fail Refusal("you're already at a table.") }
+      spend(seat_requests, "{source}")
+      if wanted is :new_table(_) { spend(new_tables, "{source}") }
       (new_session, greeting) = sessions.sit(wanted)
       seat = new_session
       greeting
     }
     :command(command) => {
       ticket = ticket_of(seat)
+      spend(seat_commands, codec.hex(ticket.key_hash))
       reply = database.change(rules.no_caller(), (state, tx) => state.run(ticket, command, tx.now))
       if command is not :leave { return reply }
       seat = none
@@ -89,6 +99,12 @@ fn respond(request: Request, edit seat: Session?) -> List<Text> {
       ticket = ticket_of(seat)
       database.state().room(ticket.code).answer(ticket, query)
     }
+  }
+}
+
+fn spend(limit: rate.Rate, key: Str) {
+  if not rate.spend(limit, key, 1) {
+    fail Refusal("that's too many {limit.name}. Try again later.")
   }
 }
 
