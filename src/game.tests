@@ -1,5 +1,6 @@
 import random
 import ./audit
+import ./scoring
 import ./views
 
 const three_families: List<Name> = ["Alder", "Birch", "Cedar"]
@@ -217,9 +218,9 @@ test "a sled goes to the first heir in its will who isn't too big, even in a riv
   expect table.game.year == 1935
   keeper = table.game.sled(sled).keeper
   if table.age_of(theirs) <= 12 {
-    expect keeper == :owner(theirs, "Birch")
+    expect keeper == :owner(theirs, "Birch") and table.has_news("{sled} leaves the Alder family!")
   } else if table.age_of(ours) <= 12 {
-    expect keeper == :owner(ours, "Alder")
+    expect keeper == :owner(ours, "Alder") and table.has_news("Too big to ride it: {theirs}.")
   } else {
     expect keeper.family() == "Alder" and keeper != :owner(ours, "Alder")
   }
@@ -335,6 +336,12 @@ test "a wedding carries a sled to the rival, unless its will brings it home" (
   keeper = table.game.sled(sled).keeper
   if has_will and table.age_of(niece) <= 12 { expect keeper == :owner(niece, "Alder") }
   if not has_will and table.age_of(child) <= 12 { expect keeper == :owner(child, home) }
+  expect scoring.appraise(table.game.sled(sled)).from_parents
+    == if keeper is :owner(heir, _) and table.game.tree.person(heir).parents.has(owner) {
+      1
+    } else {
+      0
+    }
 }
 
 test "a family loses one child at most, and whoever has fewer ribbons asks first" (

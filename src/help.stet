@@ -72,11 +72,12 @@ pub const rules = """
   The sled goes to the first heir who can ride. Failing that, it goes to the
   owner's nearest young relative, the elder in a tie, or else to the attic.
 
-  WEDDINGS  You may also secretly court a rival's parent-to-be, with a gift for
-  their family. If one die and the gift make 5, they join yours with their
-  children, and so with whatever those children inherit. So guess whom your
-  rivals will name, and don't be easy to guess. A family loses one child at most
-  in a generation, and the one with the fewest ribbons proposes first.
+  WEDDINGS  You may also secretly court a rival's parent-to-be, with a gift that
+  their family keeps either way. If one die and the gift make 5 or more, they
+  join your family, and so do their children and whatever those inherit. So guess
+  whom your rivals will name, and don't be easy to guess. The family with the
+  fewest ribbons proposes first, none loses more than one member in a generation,
+  and first cousins don't marry.
 
   SCORING  Each sled that you have at the end scores 1 for every owner it's had,
   and 1 more each time it passed from parent to child. Each of its original,

@@ -1,18 +1,14 @@
 // Tells the life story of a sled.
 import ./scoring
-import ./sleds { Event, Keeper, Passage, Sled }
+import ./sleds { Event, Keeper, Passage, Sled, Slot }
 
 pub fn tell(sled: Sled) -> List<Text> {
   var lines: List<Text> = ["", "~~~ The story of {sled.name} ~~~"]
-  var last_year: Int? = none
-
-  // A part that was mended several times running gets one line.
-  for repeats in sled.story.chunks_by(memory => memory) {
-    memory = repeats[0]
-    year: Text = if last_year == memory.year { "" } else { "{memory.year}" }
-    times: Text = if repeats.size == 1 { "" } else { ", {repeats.size} times" }
-    lines.push("{year.pad_end(5)} {describe(memory.event)}{times}.")
-    last_year = memory.year
+  for year_of_life in sled.story.chunks_by(memory => memory.year) {
+    for at, sentence in describe_year(year_of_life.map(memory => memory.event)) {
+      margin: Text = if at == 0 { "{year_of_life[0].year}" } else { "" }
+      lines.push("{margin.pad_end(5)} {sentence}.")
+    }
   }
 
   worth = scoring.appraise(sled)
@@ -23,6 +19,25 @@ pub fn tell(sled: Sled) -> List<Text> {
     "Parts {worth.part_points()}: {worth.originals} original and whole, "
       + "times {worth.generations_raced.with_noun("generation", "generations")} of racing.",
   ]
+}
+
+// Mending is so common that a run of it gets one sentence.
+fn describe_year(events: [Event]) -> List<Text> {
+  var sentences = List<Text>()
+  for run in events.chunks_by(event => event is :mended(_)) {
+    mended = Slot.all.filter(slot => run.has(:mended(slot))).map(slot => slot.title)
+    if mended.size > 1 {
+      sentences.push(
+        "Its {mended[..mended.size - 1].join(", ")} and {mended[mended.size - 1]} were mended"
+      )
+    } else if mended.size == 1 {
+      sentences.push(describe(run[0]))
+    } else {
+      sentences.append(run.map(event => describe(event)))
+    }
+  }
+
+  sentences
 }
 
 fn describe(event: Event) -> Text {

@@ -160,24 +160,30 @@ fn Game.bequeath(edit self, at: Int, will: [Name], edit turn: Turn) {
 
   sled = @sleds[at].name
   turn.announce("{owner} {family}: \"{will_text(sled, will)}\"")
-  match inheritance.settle(will, candidates) {
-    :by_will(chosen) => {
-      heir = @tree.person(chosen.name)
-      how: Passage = :by_will(from_parent: heir.parents.has(owner))
-      @sleds[at].pass_to(:owner(heir.name, heir.family), how, @year)
-      turn.announce("    {heir.name} {heir.family} inherits {sled}.")
-    }
-    :by_kinship(chosen) => {
-      heir = @tree.person(chosen.name)
-      how: Passage = :by_kinship(from_parent: heir.parents.has(owner))
-      @sleds[at].pass_to(:owner(heir.name, heir.family), how, @year)
-      turn.announce("    {heir.name} {heir.family} inherits {sled}, as the nearest young relative.")
-    }
-    :to_attic => {
-      @sleds[at].pass_to(:attic(family), :put_away, @year)
-      turn.announce("    There's no young relative, so {sled} goes to the {family} attic.")
-    }
+  bequest = inheritance.settle(will, candidates)
+  :by_will(chosen) | :by_kinship(chosen) = bequest else {
+    @sleds[at].pass_to(:attic(family), :put_away, @year)
+    return turn.announce("    There's no young relative, so {sled} goes to the {family} attic.")
   }
+
+  heir = @tree.person(chosen.name)
+  from_parent = heir.parents.has(owner)
+  how: Passage = if bequest is :by_will(_) {
+    :by_will(from_parent)
+  } else {
+    :by_kinship(from_parent)
+  }
+
+  @sleds[at].pass_to(:owner(heir.name, heir.family), how, @year)
+
+  if not will.is_empty() and will[0] != heir.name {
+    passed_over = will[..will.find(heir.name) else will.size]
+    turn.announce("    Too big to ride it: {passed_over.join(", ")}.")
+  }
+
+  why = if bequest is :by_will(_) { "" } else { ", as the nearest young relative" }
+  turn.announce("    {heir.name} {heir.family} inherits {sled}{why}.")
+  if heir.family != family { turn.announce("    {sled} leaves the {family} family!") }
 }
 
 fn Game.give_sled(edit self, family: Name, edit turn: Turn) {
