@@ -251,3 +251,34 @@ test "one address can open only so many tables, and one seat can talk only so fa
     expect replies.count("You are the Birch") == 29 and replies.contains("too many new tables")
   })
 }
+
+test "a will is shown to the family that wrote it, and to the others only when it's read" {
+  with_server(() => {
+    _ = start_game()
+    for _ in 0..2 { _ = trio_sends("rest") }
+    view = trio_sends("rest").lines()
+    sled =
+      view.first_where(line => line.contains(" is left to "))?.words().first() else panic("no sled")
+    heir =
+      view.last_where(line => line.contains(" will have "))?.words().get(4) else panic("no heir")
+    will = "{sled} is left to {heir.trim_suffix(",")}."
+
+    expect send("alder", "will {sled} {heir.trim_suffix(",")}") == "{will}\n"
+    expect send("alder", "look").contains(will) and receive("birch") == ""
+    for query in ["look", "families", "scores", "story {sled}"] {
+      expect not send("birch", query).contains("{sled} is left to")
+    }
+
+    for family in ["alder", "cedar"] { _ = send(family, "seal") }
+    expect send("birch", "seal").contains(will)
+  })
+}
+
+test "a line may have 400 bytes, and a longer one ends only that connection" {
+  with_server(() => {
+    keys = seat(["alder", "birch"])
+    expect send("alder", "say {"a".repeat(396)}") == "[Alder] {"a".repeat(396)}\n"
+    expect send("alder", "say {"a".repeat(397)}") == "That line is too long. Goodbye.\n"
+    expect send("again", keys[0].resume_line).contains("Welcome back, Alder family.")
+  })
+}

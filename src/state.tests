@@ -67,3 +67,10 @@ test "only a room's latest news is kept" {
   kept = state.news_from(code, 0)
   expect kept.size == 500 and kept[0] == "[Alder] 101" and kept[499] == "[Alder] 600"
 }
+
+test "a full server opens no more tables" {
+  var state = State {}
+  for _ in 0..5_000 { _ = state.open_room(Moment.epoch()) }
+
+  expect state.open_room(Moment.epoch()) fails Refusal { .. }
+}
