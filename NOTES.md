@@ -18,3 +18,32 @@
 5. Nobody else sees my will, or whom I'm courting, until the wills are read.
 6. Only I can play my family, spend its coins or touch its sleds.
 7. A move that the server has answered is never lost, even if the server crashes.
+
+## Other rules that a player would notice
+The game's own rules, with their numbers, are what the `rules` command prints (src/help.stet).
+Beyond those:
+- A name is 2 to 16 letters from A to Z. Capitals don't matter in any command.
+- Each family starts with children of 11, 9 and 7, a new sled, and a worn one in the attic.
+- Any of a family's children who fits may ride any of its sleds that isn't in the attic. By default
+  it's the owner, or else the eldest who fits.
+- Entering a race, resting, picking up dice and sealing are final. A will or a courtship can be
+  changed until it's sealed.
+- Riders who go equally far share a place and its ribbons. A rider whose sled breaks keeps the
+  yards so far. Families that tie for the highest score share the win.
+- A part swaps only with the same part of another sled. It's original again if it's swapped back.
+- Three children are foretold for each family, and the owners of sleds are the first to be parents.
+  A will may name any family's. A will still holds if its sled's owner marries into another family.
+- A gift isn't paid if the proposal can't be made, as when the beloved has just married another.
+- A family with fewer than three children, or none who fits all three winters, fosters children of
+  7, who are nobody's relatives. A family with no sled at all is given a new one.
+- A sled in an attic has no will and stays there until it's fetched. It still scores for its family.
+- The last generation writes no wills: the game ends after the twelfth winter.
+- A family that's away races its least worn sled with two dice, spends nothing, and seals whatever
+  it had written. Any move brings it back. If every family is away, the game stands still.
+- Hanging up doesn't make a family away. `leave` does, and before the game starts it frees the seat.
+- Anyone with a table's code can take a free seat. A lost `resume` line can't be replaced.
+- A table is removed after 30 days in which nobody moves or talks, or one day if it never started.
+- The server holds 5,000 tables. An address may try to open 30 a day, and ask for 120 seats a
+  minute. A seat may send 200 commands at once, and then 5 a second.
+- A line over 400 bytes ends the connection, and so do ten silent minutes without a seat.
+- Resuming shows the table's last 20 lines. A client more than 500 lines behind skips ahead.
