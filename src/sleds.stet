@@ -1,6 +1,5 @@
 // One sled: its parts, who has it, and everything that has happened to it. Other modules can't
 // write its fields, so they can't change it without its story saying so.
-import arrays
 import server/store
 import ./names { Name }
 
@@ -68,10 +67,11 @@ pub fn continues(earlier: Sled, later: Sled) -> Bool {
 }
 
 pub fn Sled.new(name: Name, keeper: Keeper, year: Int) -> Sled {
+  part = Part { original_of: name }
   Sled {
     name,
     keeper,
-    parts: arrays.map([0; 4], _ => Part { original_of: name }),
+    parts: [part, part, part, part],
     story: [Memory { year, event: :passed(keeper, :built) }],
   }
 }
