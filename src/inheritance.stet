@@ -40,6 +40,11 @@ pub fn settle(will: [Name], candidates: [Candidate]) -> Bequest {
     }
   }
 
+  // Of those who are as near and as old, it's the one who is listed first.
+  claim if result is :by_kinship(heir) {
+    candidates.first_where(other => other.kinship == heir.kinship and other.age == heir.age) == heir
+  }
+
   // No sled gathers dust while a young relative could ride it.
   claim if result is :to_attic {
     every other in candidates { not is_young_relative(other) }
