@@ -11,7 +11,7 @@ import ./inheritance
 import ./names { Name }
 import ./people { Person, Tree }
 import ./refusal { Refusal }
-import ./sleds { Passage, Sled, Slot }
+import ./sleds { changes_one_part, Part, Passage, Sled, Slot }
 import ./turn { Turn }
 
 pub const min_families = 3
@@ -53,6 +53,12 @@ pub type Game {
 
 pub Game is store.Row
 
+spec fn Game.has_distinct_sleds(self) -> Bool {
+  every at, sled in @sleds {
+    every earlier in 0..at { @sleds[earlier].name != sled.name }
+  }
+}
+
 pub fn Game.new(family_names: [Name], edit turn: Turn) -> Game {
   var game = Game { families: family_names.map(name => Family { name }) }
   for name in family_names { game.found_family(name, edit turn) }
@@ -91,13 +97,17 @@ fn Game.new_sled_name(self, edit turn: Turn) -> Name {
 
 // Returns the lines that only this family is told. A family that was away is back once it moves.
 pub fn Game.play(edit self, family: Name, move: Move, edit turn: Turn) -> List<Text> {
+  claim if succeeds and (old self).has_distinct_sleds() and move is :job(job) {
+    has_done_job(old self, self, job)
+  }
+
   @mark_away(family, false, edit turn)
   reply = @make_move(family, move, edit turn)
   @advance(edit turn)
   reply
 }
 
-fn Game.make_move(edit self, family: Name, move: Move, edit turn: Turn) -> List<Text> {
+inline fn Game.make_move(edit self, family: Name, move: Move, edit turn: Turn) -> List<Text> {
   if @phase is :over { fail Refusal("the game is over.") }
   match move {
     :job(job) => @do_job(family, job, edit turn)
@@ -148,6 +158,10 @@ pub fn Game.must_choose(self, family: Name) -> Bool {
 
 // Settles every step that isn't waiting for anyone. If everyone is away, the game stands still.
 fn Game.advance(edit self, edit turn: Turn) {
+  claim if not (old self).awaited().is_empty() {
+    identical(self, old self) and identical(turn, old turn)
+  }
+
   while @awaited().is_empty() and @families.any(family => not family.is_away) {
     for family in @family_names().filter(family => @must_choose(family)) {
       _ = @make_move(family, @cautious_move(family), edit turn) catch refusal {

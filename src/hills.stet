@@ -45,6 +45,13 @@ pub fn run(terrain: Terrain, handling: Handling, throw: [Die]) -> Run {
   claim result.has_spilled == (throw.sum() > handling.limit)
   claim result.yards >= 0 and (not result.has_spilled or result.yards == 0)
 
+  // Each five knocks the left or the front, and each six the right or the back.
+  claim every slot: Slot {
+    face = if slot is :left | :front { 5 } else { 6 }
+    is_exposed = terrain.wears_slats == (slot is :front | :back)
+    result.knocks.count_of(slot) == if is_exposed { throw.count(die => die == face) } else { 0 }
+  }
+
   (on_five, on_six): (Slot, Slot) = if terrain.wears_slats {
     (:front, :back)
   } else {

@@ -121,8 +121,39 @@ fn Game.run_stretch(edit self, take race: Race, edit turn: Turn) {
   @end_winter(edit turn)
 }
 
+spec fn shows_knocks(was: Sled, now: Sled, knocks: [Slot]) -> Bool {
+  now.name == was.name and now.keeper == was.keeper and every slot: Slot {
+    now.part(slot).original_of == was.part(slot).original_of
+      and now.part(slot).wear == min(was.part(slot).wear + knocks.count_of(slot), 5)
+  }
+}
+
+fn take_knocks(edit sled: Sled, knocks: [Slot], year: Int) {
+  claim shows_knocks(old sled, sled, knocks)
+
+  for done, slot in knocks {
+    invariant shows_knocks(old sled, sled, knocks[..done])
+
+    sled.knock(slot, year)
+  }
+}
+
 // Takes one racer down the stretch, and returns them as they are at the bottom.
 fn Game.ride(edit self, race: Race, racer: Racer, edit turn: Turn) -> Racer {
+  // Only the racer's own sled is worn, and each of its parts only by the knocks that it took.
+  claim @sleds.size == (old @sleds).size
+  claim if (old self).has_distinct_sleds() {
+    any hills.run(_, _, _) returned run {
+      every at, was in old @sleds {
+        if was.name == racer.sled {
+          shows_knocks(was, @sleds[at], run.knocks)
+        } else {
+          @sleds[at] == was
+        }
+      }
+    }
+  }
+
   handling = @handling(race, racer)
   throw = List.filled_by(racer.dice else panic("every racer has chosen"), _ => turn.roll())
   run = hills.run(race.hill[race.stretch], handling, throw)
@@ -135,7 +166,8 @@ fn Game.ride(edit self, race: Race, racer: Racer, edit turn: Turn) -> Racer {
       + "{yards.with_noun("yard", "yards")}."
   )
 
-  for slot in run.knocks { @sled(racer.sled).knock(slot, @year) }
+  year = @year
+  take_knocks(edit @sled(racer.sled), run.knocks, year)
   sled = @sled(racer.sled)
   for slot in Slot.all.filter(slot => run.knocks.has(slot)) {
     part = sled.part(slot)

@@ -66,7 +66,17 @@ pub fn continues(earlier: Sled, later: Sled) -> Bool {
     and later.story[..earlier.story.size] == earlier.story
 }
 
+// Says that the sled now has `part` in this slot, and the same keeper and other parts as before.
+pub spec fn changes_one_part(earlier: Sled, later: Sled, slot: Slot, part: Part) -> Bool {
+  later.name == earlier.name and later.keeper == earlier.keeper and every other: Slot {
+    later.part(other) == if other == slot { part } else { earlier.part(other) }
+  }
+}
+
 pub fn Sled.new(name: Name, keeper: Keeper, year: Int) -> Sled {
+  claim result.name == name and result.keeper == keeper
+  claim every slot: Slot { result.part(slot) == Part { original_of: name, wear: 0 } }
+
   part = Part { original_of: name }
   Sled {
     name,
@@ -94,11 +104,16 @@ pub fn Sled.pass_to(edit self, keeper: Keeper, how: Passage, year: Int) {
 }
 
 pub fn Sled.record_race(edit self, rider: Name, place: Int, year: Int) {
+  claim @keeper == old @keeper and @parts == old @parts
+
   @story.push(Memory { year, event: :raced(rider, place) })
 }
 
 // Adds one wear to a part. A part that has broken can't get any worse.
 pub fn Sled.knock(edit self, slot: Slot, year: Int) {
+  spec was = (old self).part(slot)
+  claim changes_one_part(old self, self, slot, Part { ..was, wear: min(was.wear + 1, 5) })
+
   if @part(slot).is_broken() { return }
   @parts[Int(slot)].wear += 1
   if @part(slot).is_broken() { @story.push(Memory { year, event: :broke(slot) }) }
@@ -106,6 +121,8 @@ pub fn Sled.knock(edit self, slot: Slot, year: Int) {
 
 pub fn Sled.mend(edit self, slot: Slot, year: Int) {
   require 0 < @part(slot).wear < broken_wear
+  spec was = (old self).part(slot)
+  claim changes_one_part(old self, self, slot, Part { ..was, wear: was.wear - 1 })
 
   @parts[Int(slot)].wear -= 1
   @story.push(Memory { year, event: :mended(slot) })
@@ -113,6 +130,8 @@ pub fn Sled.mend(edit self, slot: Slot, year: Int) {
 
 // The old part is gone for good.
 pub fn Sled.replace_part(edit self, slot: Slot, year: Int) {
+  claim changes_one_part(old self, self, slot, Part { original_of: none, wear: 0 })
+
   @parts[Int(slot)] = Part { original_of: none }
   @story.push(Memory { year, event: :replaced(slot) })
 }

@@ -18,7 +18,38 @@ fn Job.price(self) -> Size {
   }
 }
 
+// Says what a job does to one sled. A sled that it doesn't name stays exactly as it was.
+spec fn shows_job(was: Sled, now: Sled, job: Job, before: Game) -> Bool {
+  match job {
+    :mend(name, slot) if was.name == name => changes_one_part(was, now, slot, Part {
+      ..was.part(slot),
+      wear: max(was.part(slot).wear - 1, 0),
+    })
+    :replace(name, slot) if was.name == name =>
+      changes_one_part(was, now, slot, Part { original_of: none, wear: 0 })
+    :swap(first, second, slot)
+      if was.name == first or was.name == second => any other in before.sleds {
+        other.name == (if was.name == first { second } else { first })
+          and changes_one_part(was, now, slot, other.part(slot))
+      }
+    :fetch(name, child) if was.name == name => now.name == name
+      and now.parts == was.parts
+      and now.keeper == :owner(child, was.keeper.family())
+    else => now == was
+  }
+}
+
+spec fn has_done_job(before: Game, after: Game, job: Job) -> Bool {
+  after.sleds.size == before.sleds.size + (if job is :build(..) { 1 } else { 0 })
+    and every at, was in before.sleds { shows_job(was, after.sleds[at], job, before) }
+}
+
 fn Game.do_job(edit self, family: Name, job: Job, edit turn: Turn) -> List<Text> {
+  claim if succeeds and (old self).has_distinct_sleds() { has_done_job(old self, self, job) }
+
+  // A job never ends a step, since the family has yet to say whether it will race.
+  claim if succeeds and not (old self).family(family).is_away { @awaited().has(family) }
+
   _ = @workshop_for(family)
   deed = match job {
     :mend(sled, slot) => @mend(family, sled, slot)
