@@ -3,7 +3,7 @@
 // A game moves in steps. In each, the families choose at the same time, and the step is settled
 // when the last of them has chosen. A move that's refused may leave the game half changed, so the
 // caller has to discard it.
-part racing, weddings, wills, workshop
+part custody, racing, weddings, wills, workshop
 
 import server/store
 import ./hills { DiceCount, Hill }
@@ -11,7 +11,7 @@ import ./inheritance
 import ./names { Name }
 import ./people { Person, Tree }
 import ./refusal { Refusal }
-import ./sleds { changes_one_part, Part, Passage, Sled, Slot }
+import ./sleds { changes_one_part, Keeper, Part, Passage, Sled, Slot }
 import ./turn { Turn }
 
 pub const min_families = 3
@@ -50,16 +50,13 @@ pub type Game {
   pub readonly phase: Phase = :over,
   pub readonly step: Int = 0,  // How many steps have been settled.
 } where min_families <= families.size <= max_families
+  claim every pub method except [family, sled] { carries_on(old self, self) }
 
 pub Game is store.Row
 
-spec fn Game.has_distinct_sleds(self) -> Bool {
-  every at, sled in @sleds {
-    every earlier in 0..at { @sleds[earlier].name != sled.name }
-  }
-}
-
 pub fn Game.new(family_names: [Name], edit turn: Turn) -> Game {
+  claim result.is_in_order()
+
   var game = Game { families: family_names.map(name => Family { name }) }
   for name in family_names { game.found_family(name, edit turn) }
 
@@ -69,17 +66,23 @@ pub fn Game.new(family_names: [Name], edit turn: Turn) -> Game {
 
 // Every family starts alike: three children, a new sled, and their parent's old one in the attic.
 fn Game.found_family(edit self, family: Name, edit turn: Turn) {
+  proved require @has_family(family)
+  claim carries_on(old self, self)
+
   founder = @new_person_name(edit turn)
   @tree.add(Person { name: founder, family, born: first_year - 37 })
   for age in [11, 9, 7] {
+    invariant carries_on(old self, self)
+
     name = @new_person_name(edit turn)
     @tree.add(Person { name, family, born: first_year - age, parents: [founder] })
   }
 
   var heirloom = Sled(@new_sled_name(edit turn), :owner(founder, family), first_year - 30)
-  for slot in [Slot.left, :left, :right, :front, :back] { heirloom.knock(slot, first_year - 25) }
+  take_knocks(edit heirloom, [:left, :left, :right, :front, :back], first_year - 25)
   heirloom.pass_to(:attic(family), :put_away, first_year - 24)
   @sleds.push(heirloom)
+  prove carries_on(old self, self)
 
   eldest = @riders_of(family)[0]
   @sleds.push(Sled(@new_sled_name(edit turn), :owner(eldest.name, family), first_year))
@@ -127,6 +130,8 @@ pub fn Game.set_away(edit self, families: [Name], is_away: Bool, edit turn: Turn
 }
 
 fn Game.mark_away(edit self, family: Name, is_away: Bool, edit turn: Turn) {
+  claim carries_on(old self, self)
+
   if @family(family).is_away == is_away { return }
   @family(family).is_away = is_away
   turn.announce("The {family} family is {if is_away { "away" } else { "back" }}.")
@@ -158,6 +163,7 @@ pub fn Game.must_choose(self, family: Name) -> Bool {
 
 // Settles every step that isn't waiting for anyone. If everyone is away, the game stands still.
 fn Game.advance(edit self, edit turn: Turn) {
+  claim carries_on(old self, self)
   claim if not (old self).awaited().is_empty() {
     identical(self, old self) and identical(turn, old turn)
   }
@@ -181,6 +187,8 @@ fn Game.advance(edit self, edit turn: Turn) {
 }
 
 fn Game.open_workshop(edit self, edit turn: Turn) {
+  claim carries_on(old self, self)
+
   for edit family in @families { family.coins += coins_per_winter }
 
   hill = hills.random_hill(edit turn.dice)
@@ -193,6 +201,8 @@ fn Game.open_workshop(edit self, edit turn: Turn) {
 }
 
 fn Game.end_winter(edit self, edit turn: Turn) {
+  claim carries_on(old self, self)
+
   if @winter() == winters_per_generation {
     if @generation() < generation_count { return @open_wills(edit turn) }
     @phase = :over

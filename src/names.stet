@@ -41,6 +41,8 @@ pub const for_sleds = """
   """
 
 pub fn pick(choices: Str, is_taken: fn(Name) -> Bool, edit dice: random.Rng) -> Name {
+  claim not is_taken(result)
+
   free = choices.words().filter_map(word => Name.of(word)).filter(name => not is_taken(name))
   dice.choice(free) else panic("there are enough names for a game")
 }

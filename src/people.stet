@@ -12,6 +12,7 @@ pub fn Person.age(self, year: Int) -> Int { year - @born }
 pub fn Person.can_ride(self, year: Int) -> Bool { @age(year) <= oldest_rider }
 
 pub type Tree { people: Map<Name, Person> = Map() }
+  claim every name, person in @people { person.name == name }
 
 pub Tree is store.Row
 

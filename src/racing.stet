@@ -105,6 +105,8 @@ pub fn Game.handling(self, race: Race, racer: Racer) -> hills.Handling {
 }
 
 fn Game.run_stretch(edit self, take race: Race, edit turn: Turn) {
+  claim carries_on(old self, self)
+
   turn.announce("")
   turn.announce("--- {race.hill[race.stretch].title} ---")
   for at in 0..race.racers.size {
@@ -129,7 +131,7 @@ spec fn shows_knocks(was: Sled, now: Sled, knocks: [Slot]) -> Bool {
 }
 
 fn take_knocks(edit sled: Sled, knocks: [Slot], year: Int) {
-  claim shows_knocks(old sled, sled, knocks)
+  claim shows_knocks(old sled, sled, knocks) and sleds.continues(old sled, sled)
 
   for done, slot in knocks {
     invariant shows_knocks(old sled, sled, knocks[..done])
@@ -140,6 +142,8 @@ fn take_knocks(edit sled: Sled, knocks: [Slot], year: Int) {
 
 // Takes one racer down the stretch, and returns them as they are at the bottom.
 fn Game.ride(edit self, race: Race, racer: Racer, edit turn: Turn) -> Racer {
+  claim carries_on(old self, self)
+
   // Only the racer's own sled is worn, and each of its parts only by the knocks that it took.
   claim @sleds.size == (old @sleds).size
   claim if (old self).has_distinct_sleds() {
@@ -184,6 +188,8 @@ fn Game.ride(edit self, race: Race, racer: Racer, edit turn: Turn) -> Racer {
 }
 
 fn Game.award_ribbons(edit self, racers: [Racer], edit turn: Turn) {
+  claim carries_on(old self, self)
+
   turn.announce("")
   turn.announce("--- The finish, {@year} ---")
   for racer in racers.sorted_by(racer => -racer.yards) {

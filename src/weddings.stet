@@ -47,6 +47,8 @@ data Wedding { suitor: Name, beloved: Name, left_family: Name }
 
 // The family with the fewest ribbons proposes first.
 fn Game.hold_weddings(edit self, edit succession: Succession, edit turn: Turn) {
+  claim carries_on(old self, self)
+
   courted = succession.plans.values().filter_map(plans => plans.courtship?.beloved)
   if courted.is_empty() { return }
 
@@ -70,6 +72,8 @@ fn Game.propose(
   courted: [Name],
   edit turn: Turn,
 ) -> Wedding? {
+  claim carries_on(old self, self)
+
   Courtship { beloved, gift } = courtship
   home = copy @tree.person(beloved).family
   married = weddings.map(wedding => wedding.suitor) + weddings.map(wedding => wedding.beloved)
@@ -105,6 +109,9 @@ fn Game.propose(
 }
 
 fn Game.marry(edit self, wedding: Wedding, family: Name, edit cradles: [Cradle], edit turn: Turn) {
+  proved require @has_family(family)
+  claim carries_on(old self, self)
+
   Wedding { suitor, beloved, .. } = wedding
   @tree.move_to(beloved, family)
   for edit cradle in cradles {

@@ -94,6 +94,8 @@ fn Game.seal(edit self, family: Name, edit turn: Turn) -> List<Text> {
 }
 
 fn Game.begin_next_generation(edit self, take succession: Succession, edit turn: Turn) {
+  claim carries_on(old self, self)
+
   @hold_weddings(edit succession, edit turn)
 
   @year = @generation_began() + years_per_generation
@@ -121,6 +123,8 @@ fn Game.begin_next_generation(edit self, take succession: Succession, edit turn:
 }
 
 fn Game.add_births(edit self, cradles: [Cradle], edit turn: Turn) {
+  claim carries_on(old self, self)
+
   for cradle in cradles {
     family = @tree.person(cradle.parents[0]).family
     born = @year - turn.dice.between(7, 14)
@@ -129,6 +133,9 @@ fn Game.add_births(edit self, cradles: [Cradle], edit turn: Turn) {
 }
 
 fn Game.complete_family(edit self, family: Name, edit turn: Turn) {
+  proved require @has_family(family)
+  claim carries_on(old self, self)
+
   while @needs_foster_child(family) {
     @tree.add(Person { name: @new_person_name(edit turn), family, born: @year - foster_age })
   }
@@ -151,6 +158,8 @@ fn Game.needs_foster_child(self, family: Name) -> Bool {
 }
 
 fn Game.bequeath(edit self, at: Int, will: [Name], edit turn: Turn) {
+  claim carries_on(old self, self)
+
   :owner(owner, family) = copy @sleds[at].keeper else return
   candidates = @tree.everyone().map(person => inheritance.Candidate {
     name: person.name,
@@ -187,6 +196,8 @@ fn Game.bequeath(edit self, at: Int, will: [Name], edit turn: Turn) {
 }
 
 fn Game.give_sled(edit self, family: Name, edit turn: Turn) {
+  claim carries_on(old self, self)
+
   (sled, child) = (@new_sled_name(edit turn), @riders_of(family)[0].name)
   @sleds.push(Sled(sled, :owner(child, family), @year))
   turn.announce("The {family} family has no sled, so the village joiner builds {sled} for {child}.")

@@ -45,6 +45,7 @@ spec fn has_done_job(before: Game, after: Game, job: Job) -> Bool {
 }
 
 fn Game.do_job(edit self, family: Name, job: Job, edit turn: Turn) -> List<Text> {
+  claim carries_on(old self, self)
   claim if succeeds and (old self).has_distinct_sleds() { has_done_job(old self, self, job) }
 
   // A job never ends a step, since the family has yet to say whether it will race.
