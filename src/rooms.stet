@@ -2,7 +2,7 @@
 import codec
 import sha256
 import server/store
-import ./game { Game, max_families, Move, min_families }
+import ./game { carries_on, Game, max_families, Move, min_families }
 import ./names { Name }
 import ./protocol { Command, Query }
 import ./refusal { Refusal }
@@ -79,6 +79,13 @@ pub fn Room.run(
   now: Moment,
   edit turn: Turn,
 ) -> List<Text> {
+  // Once a game has started, no command replaces it, harms its sleds or changes who plays whom.
+  claim if old @game is some(earlier) {
+    @game is some(later) and carries_on(earlier, later) and @seats == old @seats
+  } else {
+    if @game is some(started) { started.is_in_order() }
+  }
+
   family = @seated_family(ticket)
   match command {
     :say(message) => turn.announce("[{family}] {message}")

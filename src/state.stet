@@ -22,6 +22,14 @@ pub const database = saved_state.Database<State>.new()
 
 pub fn State.new() -> State { State {} }
 
+spec fn State.is_in_order(self) -> Bool {
+  every code: Text {
+    if @rooms.row(code) is some(room) and room.game is some(game) { game.is_in_order() }
+  }
+}
+
+pub proof fn new_state_is_in_order() { claim State().is_in_order() }
+
 pub State is saved_state.Stored {
   // This runs after every change, and nothing is saved if a rule is broken.
   fn rules(before: State, after: State, edit tx: saved_state.Tx) {
@@ -37,7 +45,14 @@ pub State is saved_state.Stored {
       room.game is some(later) and audit.keeps_every_story(earlier, later)
     })
 
-    tx.guard_rule("no sled is lost, and none forgets its story", stories_are_kept)
+    is_kept = tx.keeps_rule("no sled is lost, and none forgets its story", stories_are_kept)
+    proved require is_kept
+
+    // The first rule is proved too, from what has been true of each game since it began.
+    if not tx.skips_proof {
+      proved require if before.is_in_order() { after.is_in_order() }
+      proved require if before.is_in_order() { sleds_are_placed }
+    }
   }
 }
 
