@@ -1,6 +1,7 @@
 // Who gets a sled when its will is read.
 import ./names { Name }
-import ./people { oldest_rider }
+import ./people { oldest_rider, Person, Tree }
+import ./sleds { Keeper }
 
 // Someone who might inherit. `kinship` is their distance from the sled's owner, or none if they
 // aren't related.
@@ -23,7 +24,7 @@ spec fn comes_first(heir: Candidate, other: Candidate) -> Bool {
     and (near < far or (near == far and heir.age >= other.age))
 }
 
-pub fn settle(will: [Name], candidates: [Candidate]) -> Bequest {
+fn settle(will: [Name], candidates: [Candidate]) -> Bequest {
   // The will decides exactly when it names someone eligible, and then the first of them inherits.
   claim (result is :by_will(_)) == any name in will { is_eligible(name, candidates) }
   claim if result is :by_will(heir) {
@@ -77,4 +78,87 @@ fn outranks(candidate: Candidate, leader: Candidate) -> Bool {
   near = candidate.kinship else return false
   far = leader.kinship else return true
   near < far or (near == far and candidate.age > leader.age)
+}
+
+// ## The same rule, for the people in a family tree
+
+// Says that `keeper` is where a sled belongs, once its owner's will has been read in this year.
+pub spec fn is_rightful(keeper: Keeper, owner: Name, will: [Name], tree: Tree, year: Int) -> Bool {
+  is_void = every name in will { not is_young(name, tree, year) }
+  match keeper {
+    :owner(heir, family) => tree.find(heir)?.family == family
+      and if is_void {
+        is_next_of_kin(heir, owner, tree, year)
+      } else {
+        is_first_heir(heir, will, tree, year)
+      }
+    :attic(family) =>
+      tree.find(owner)?.family == family and is_void and has_no_young_kin(owner, tree, year)
+  }
+}
+
+spec fn is_young(name: Name, tree: Tree, year: Int) -> Bool {
+  tree.find(name) is some(person) and year - person.born <= 12
+}
+
+spec fn is_first_heir(heir: Name, will: [Name], tree: Tree, year: Int) -> Bool {
+  is_young(heir, tree, year) and any at in 0..will.size {
+    will[at] == heir and every earlier in 0..at { not is_young(will[earlier], tree, year) }
+  }
+}
+
+// The nearest young relative, then the eldest of those, and then the first in the tree.
+spec fn is_next_of_kin(name: Name, owner: Name, tree: Tree, year: Int) -> Bool {
+  opaque
+
+  any heir_at, heir in tree.everyone() {
+    heir.name == name
+      and year - heir.born <= 12
+      and tree.kinship(owner, name) is some(near)
+      and every at, other in tree.everyone() {
+        if year - other.born <= 12 and tree.kinship(owner, other.name) is some(far) {
+          near < far
+            or (near == far
+              and (heir.born < other.born or (heir.born == other.born and heir_at <= at)))
+        }
+      }
+  }
+}
+
+spec fn has_no_young_kin(owner: Name, tree: Tree, year: Int) -> Bool {
+  opaque
+
+  every person in tree.everyone() {
+    year - person.born > 12 or tree.kinship(owner, person.name) is none
+  }
+}
+
+pub fn read_will(will: [Name], owner: Name, tree: Tree, year: Int) -> Bequest {
+  claim (result is :by_will(_)) == any name in will { is_young(name, tree, year) }
+  claim if result is :by_will(heir) { is_first_heir(heir.name, will, tree, year) }
+  claim if result is :by_kinship(heir) { is_next_of_kin(heir.name, owner, tree, year) }
+  claim if result is :to_attic { has_no_young_kin(owner, tree, year) }
+
+  everyone = tree.everyone()
+  candidates = everyone.map(person => Candidate {
+    name: person.name,
+    age: person.age(year),
+    kinship: tree.kinship(owner, person.name),
+  })
+
+  prove every at, person in everyone {
+    candidates[at].name == person.name
+      and candidates[at].age == year - person.born
+      and tree.find(person.name) == person
+  }
+
+  prove every name in will {
+    if is_eligible(name, candidates) { is_young(name, tree, year) }
+  }
+
+  prove every name in will {
+    if is_young(name, tree, year) { is_eligible(name, candidates) }
+  }
+
+  settle(will, candidates)
 }

@@ -158,18 +158,23 @@ fn Game.needs_foster_child(self, family: Name) -> Bool {
 }
 
 fn Game.bequeath(edit self, at: Int, will: [Name], edit turn: Turn) {
+  claim identical(self, Game { ..old self, sleds: @sleds }) and @sleds.size == (old @sleds).size
+  claim every other, was in old @sleds {
+    if other == at and was.keeper is :owner(owner, _) {
+      if (old self).is_in_order() {
+        inheritance.is_rightful(@sleds[at].keeper, owner, will, @tree, @year)
+      }
+    } else {
+      @sleds[other] == was
+    }
+  }
+
   claim carries_on(old self, self)
 
   :owner(owner, family) = copy @sleds[at].keeper else return
-  candidates = @tree.everyone().map(person => inheritance.Candidate {
-    name: person.name,
-    age: person.age(@year),
-    kinship: @tree.kinship(owner, person.name),
-  })
-
   sled = @sleds[at].name
   turn.announce("{owner} {family}: \"{will_text(sled, will)}\"")
-  bequest = inheritance.settle(will, candidates)
+  bequest = inheritance.read_will(will, owner, @tree, @year)
   :by_will(chosen) | :by_kinship(chosen) = bequest else {
     @sleds[at].pass_to(:attic(family), :put_away, @year)
     return turn.announce("    There's no young relative, so {sled} goes to the {family} attic.")
