@@ -6,6 +6,7 @@ part of game
 // that there's an attic for whatever they leave.
 pub spec fn Game.is_in_order(self) -> Bool {
   @has_distinct_sleds()
+    and names.are_distinct(@family_names())
     and every sled in @sleds { @is_real_keeper(sled.keeper) }
     and every name: Name {
       if @tree.find(name) is some(person) { @has_family(person.family) }
@@ -38,4 +39,66 @@ pub spec fn carries_on(earlier: Game, later: Game) -> Bool {
   later.family_names() == earlier.family_names()
     and keeps_sleds(earlier, later)
     and if earlier.is_in_order() { later.is_in_order() }
+}
+
+// ## Sleds changing hands
+
+// The will that stands for a sled. The claims on `play` say that it's the one last written.
+spec fn Game.will_for(self, sled: Sled) -> [Name] {
+  if @phase is :wills(succession) { succession.will_for(sled) } else { [] }
+}
+
+// Says that `now` is what became of a sled when its will was read. One in an attic stays there.
+spec fn Game.has_passed_on(self, was: Sled, now: Sled, will: [Name]) -> Bool {
+  now.parts == was.parts and match was.keeper {
+    :owner(owner, _) => inheritance.is_rightful(now.keeper, owner, will, @tree, @year)
+    :attic(_) => now.keeper == was.keeper
+  }
+}
+
+// If the wills have been read, each sled has followed its own. Otherwise none has changed hands.
+spec fn follows_wills(earlier: Game, later: Game) -> Bool {
+  later.sleds.size >= earlier.sleds.size and every at, was in earlier.sleds {
+    if earlier.phase is :wills(_) and later.step != earlier.step {
+      later.has_passed_on(was, later.sleds[at], earlier.will_for(was))
+    } else {
+      later.sleds[at].keeper == was.keeper
+    }
+  }
+}
+
+spec fn has_written_will(earlier: Game, later: Game, name: Name, heirs: [Name]) -> Bool {
+  later.step == earlier.step and every sled in later.sleds {
+    later.will_for(sled) == if sled.name == name { heirs } else { earlier.will_for(sled) }
+  }
+}
+
+// A will stands until its step ends, and the next step begins with none.
+spec fn keeps_wills(earlier: Game, later: Game) -> Bool {
+  every sled in later.sleds {
+    if later.step == earlier.step {
+      later.will_for(sled) == earlier.will_for(sled)
+    } else {
+      later.will_for(sled).is_empty()
+    }
+  }
+}
+
+spec fn Game.has_no_plans(self) -> Bool {
+  if @phase is :wills(succession) { succession.plans.is_empty() }
+}
+
+spec fn has_same_keepers(earlier: Game, later: Game) -> Bool {
+  later.sleds.size >= earlier.sleds.size
+    and every at, was in earlier.sleds { later.sleds[at].keeper == was.keeper }
+}
+
+// A wedding may move an owner to another family, but it changes nothing else about a sled.
+spec fn has_same_owners(earlier: Game, later: Game) -> Bool {
+  later.sleds.size == earlier.sleds.size and every at, was in earlier.sleds {
+    now = later.sleds[at]
+    now.parts == was.parts
+      and now.owner() == was.owner()
+      and (was.keeper is :owner(..) or now.keeper == was.keeper)
+  }
 }

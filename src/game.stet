@@ -55,6 +55,7 @@ pub type Game {
 pub Game is store.Row
 
 pub fn Game.new(family_names: [Name], edit turn: Turn) -> Game {
+  proved require names.are_distinct(family_names)
   claim result.is_in_order()
 
   var game = Game { families: family_names.map(name => Family { name }) }
@@ -100,12 +101,31 @@ fn Game.new_sled_name(self, edit turn: Turn) -> Name {
 
 // Returns the lines that only this family is told. A family that was away is back once it moves.
 pub fn Game.play(edit self, family: Name, move: Move, edit turn: Turn) -> List<Text> {
+  // Apart from being fetched from the attic, a sled changes hands only as its will is read.
+  claim if succeeds and (old self).is_in_order() and move is not :job(:fetch(..)) {
+    follows_wills(old self, self)
+  }
+
+  // The will that stands for a sled is the one that was last written for it.
+  claim if succeeds and (old self).is_in_order() and move is :will(name, heirs) {
+    has_written_will(old self, self, name, heirs)
+  }
+
+  claim if succeeds and move is not :will(..) { keeps_wills(old self, self) }
+
+  // A job changes just the parts that it names, and a swapped part keeps its wear.
   claim if succeeds and (old self).has_distinct_sleds() and move is :job(job) {
     has_done_job(old self, self, job)
   }
 
   @mark_away(family, false, edit turn)
   reply = @make_move(family, move, edit turn)
+  prove carries_on(old self, self) and @step == old @step
+  prove if move is not :job(:fetch(..)) { has_same_keepers(old self, self) }
+  prove if move is not :job(_) { @sleds == old @sleds }
+  prove (@phase is :wills(_)) == (old @phase is :wills(_))
+  prove if move is not :will(..) { keeps_wills(old self, self) }
+  prove if move is :will(..) | :job(_) { @awaited().has(family) }
   @advance(edit turn)
   reply
 }
@@ -125,6 +145,10 @@ inline fn Game.make_move(edit self, family: Name, move: Move, edit turn: Turn) -
 
 // Nobody waits for a family that's away.
 pub fn Game.set_away(edit self, families: [Name], is_away: Bool, edit turn: Turn) {
+  claim if (old self).is_in_order() {
+    follows_wills(old self, self) and keeps_wills(old self, self)
+  }
+
   for family in families { @mark_away(family, is_away, edit turn) }
   @advance(edit turn)
 }
@@ -137,7 +161,21 @@ fn Game.mark_away(edit self, family: Name, is_away: Bool, edit turn: Turn) {
   turn.announce("The {family} family is {if is_away { "away" } else { "back" }}.")
 }
 
-// What's played for a family that's away. It spends nothing, and leaves their wills as they are.
+fn Game.play_for_absent(edit self, edit turn: Turn) {
+  // This spends nothing, and leaves every sled and every will as it is.
+  claim identical(self, Game { ..old self, phase: @phase })
+  claim (@phase is :wills(_)) == (old @phase is :wills(_))
+    and (@phase is :over) == (old @phase is :over)
+  claim every sled in @sleds { @will_for(sled) == (old self).will_for(sled) }
+
+  for family in @family_names().filter(family => @must_choose(family)) {
+    _ = @make_move(family, @cautious_move(family), edit turn) catch refusal {
+      panic("a cautious move was refused: {refusal.reason}")
+    }
+  }
+}
+
+// What's played for a family that's away.
 fn Game.cautious_move(self, family: Name) -> Move {
   match @phase {
     :workshop(_) => if @soundest_sled(family) is none { :rest } else { :enter(none, none) }
@@ -163,18 +201,29 @@ pub fn Game.must_choose(self, family: Name) -> Bool {
 
 // Settles every step that isn't waiting for anyone. If everyone is away, the game stands still.
 fn Game.advance(edit self, edit turn: Turn) {
+  claim @step >= old @step
+    and if @step == old @step { identical(self, old self) } else { @has_no_plans() }
+  claim if (old self).is_in_order() { follows_wills(old self, self) }
   claim carries_on(old self, self)
   claim if not (old self).awaited().is_empty() {
     identical(self, old self) and identical(turn, old turn)
   }
 
   while @awaited().is_empty() and @families.any(family => not family.is_away) {
-    for family in @family_names().filter(family => @must_choose(family)) {
-      _ = @make_move(family, @cautious_move(family), edit turn) catch refusal {
-        panic("a cautious move was refused: {refusal.reason}")
-      }
+    invariant carries_on(old self, self) and @step >= old @step
+    invariant if @step == old @step { identical(self, old self) } else { @has_no_plans() }
+    invariant if (old self).is_in_order() and @step != old @step and old @phase is :wills(_) {
+      @phase is :workshop(workshop) and workshop.ready.is_empty()
     }
 
+    invariant if (old self).is_in_order() { follows_wills(old self, self) }
+
+    // The wills are never opened and read in one go, since whoever is here has yet to seal.
+    prove if (old self).is_in_order() and (@phase is :wills(_) or old @phase is :wills(_)) {
+      @step == old @step
+    }
+
+    @play_for_absent(edit turn)
     match @phase {
       :workshop(workshop) => @start_race(copy workshop, edit turn)
       :race(race) => @run_stretch(race, edit turn)
@@ -187,6 +236,7 @@ fn Game.advance(edit self, edit turn: Turn) {
 }
 
 fn Game.open_workshop(edit self, edit turn: Turn) {
+  claim @phase is :workshop(workshop) and workshop.ready.is_empty()
   claim carries_on(old self, self)
 
   for edit family in @families { family.coins += coins_per_winter }
@@ -201,6 +251,7 @@ fn Game.open_workshop(edit self, edit turn: Turn) {
 }
 
 fn Game.end_winter(edit self, edit turn: Turn) {
+  claim @has_no_plans()
   claim carries_on(old self, self)
 
   if @winter() == winters_per_generation {

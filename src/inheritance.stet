@@ -84,6 +84,8 @@ fn outranks(candidate: Candidate, leader: Candidate) -> Bool {
 
 // Says that `keeper` is where a sled belongs, once its owner's will has been read in this year.
 pub spec fn is_rightful(keeper: Keeper, owner: Name, will: [Name], tree: Tree, year: Int) -> Bool {
+  opaque
+
   is_void = every name in will { not is_young(name, tree, year) }
   match keeper {
     :owner(heir, family) => tree.find(heir)?.family == family

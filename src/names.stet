@@ -11,6 +11,12 @@ fn is_name(text: Str) -> Bool {
     and text.bytes[1..].all(letter => letter is 'a'..='z')
 }
 
+pub spec fn are_distinct(names: [Name]) -> Bool {
+  every at, name in names {
+    every earlier in 0..at { names[earlier] != name }
+  }
+}
+
 // Accepts any mix of capitals.
 pub fn parse(word: Str) -> Name {
   first = word.first_bytes(1)

@@ -105,6 +105,7 @@ pub fn Game.handling(self, race: Race, racer: Racer) -> hills.Handling {
 }
 
 fn Game.run_stretch(edit self, take race: Race, edit turn: Turn) {
+  claim has_same_keepers(old self, self) and @has_no_plans()
   claim carries_on(old self, self)
 
   turn.announce("")
@@ -142,6 +143,7 @@ fn take_knocks(edit sled: Sled, knocks: [Slot], year: Int) {
 
 // Takes one racer down the stretch, and returns them as they are at the bottom.
 fn Game.ride(edit self, race: Race, racer: Racer, edit turn: Turn) -> Racer {
+  claim has_same_keepers(old self, self)
   claim carries_on(old self, self)
 
   // Only the racer's own sled is worn, and each of its parts only by the knocks that it took.
@@ -188,6 +190,7 @@ fn Game.ride(edit self, race: Race, racer: Racer, edit turn: Turn) -> Racer {
 }
 
 fn Game.award_ribbons(edit self, racers: [Racer], edit turn: Turn) {
+  claim has_same_keepers(old self, self)
   claim carries_on(old self, self)
 
   turn.announce("")

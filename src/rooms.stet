@@ -45,6 +45,10 @@ pub type Room {
   pub last_used: Moment,
   pub news_count: Int = 0,  // How many lines of news it has ever had.
 } where seats.size <= max_families
+  // No two seats play the same family.
+  claim every at, seat in @seats {
+    every earlier in 0..at { @seats[earlier].family != seat.family }
+  }
 
 pub Room is store.Row
 

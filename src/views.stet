@@ -95,13 +95,12 @@ fn succession_lines(game: Game, family: Name, succession: Succession) -> List<Te
 
   lines.append(household(game, family))
   lines.push("Your secret plans:")
-  plans = succession.plans_of(family)
   for sled in game.sleds_of(family) {
     if sled.owner() is none { continue }
-    lines.push("  {will_text(sled.name, plans.wills.get(sled.name) else [])}")
+    lines.push("  {will_text(sled.name, succession.will_for(sled))}")
   }
 
-  lines.push("  {courtship_text(plans.courtship)}")
+  lines.push("  {courtship_text(succession.plans_of(family).courtship)}")
   lines
 }
 

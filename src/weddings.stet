@@ -47,6 +47,7 @@ data Wedding { suitor: Name, beloved: Name, left_family: Name }
 
 // The family with the fewest ribbons proposes first.
 fn Game.hold_weddings(edit self, edit succession: Succession, edit turn: Turn) {
+  claim has_same_owners(old self, self)
   claim carries_on(old self, self)
 
   courted = succession.plans.values().filter_map(plans => plans.courtship?.beloved)
@@ -110,6 +111,7 @@ fn Game.propose(
 
 fn Game.marry(edit self, wedding: Wedding, family: Name, edit cradles: [Cradle], edit turn: Turn) {
   proved require @has_family(family)
+  claim has_same_owners(old self, self)
   claim carries_on(old self, self)
 
   Wedding { suitor, beloved, .. } = wedding

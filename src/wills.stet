@@ -20,6 +20,10 @@ pub Succession is store.Row
 
 pub fn Succession.plans_of(self, family: Name) -> Plans { @plans.get(family) else Plans {} }
 
+pub fn Succession.will_for(self, sled: Sled) -> List<Name> {
+  @plans_of(sled.keeper.family()).wills.get(sled.name) else []
+}
+
 // The family's share of the generation that's racing, or that has just grown up.
 pub fn Game.youngsters_of(self, family: Name) -> List<Person> {
   @tree.everyone().filter(person => {
@@ -62,6 +66,9 @@ fn Game.succession_for(self, family: Name) -> Succession {
 }
 
 fn Game.write_will(edit self, family: Name, sled: Name, heirs: [Name]) -> List<Text> {
+  claim if succeeds and (old self).is_in_order() { has_written_will(old self, self, sled, heirs) }
+  claim if succeeds { @must_choose(family) }
+
   var succession = @succession_for(family)
   if @sleds[@own_sled(family, sled)].owner() is none {
     fail Refusal("{sled} is in the attic, and has no owner to bequeath it.")
@@ -94,8 +101,16 @@ fn Game.seal(edit self, family: Name, edit turn: Turn) -> List<Text> {
 }
 
 fn Game.begin_next_generation(edit self, take succession: Succession, edit turn: Turn) {
+  claim @phase is :workshop(workshop) and workshop.ready.is_empty()
+  claim if (old self).is_in_order() {
+    @sleds.size >= (old @sleds).size
+      and every at, was in old @sleds { @has_passed_on(was, @sleds[at], succession.will_for(was)) }
+  }
+
   claim carries_on(old self, self)
 
+  // A sled that marries into another family still follows the will that was written for it.
+  wills = @sleds.map(sled => succession.will_for(sled))
   @hold_weddings(edit succession, edit turn)
 
   @year = @generation_began() + years_per_generation
@@ -106,19 +121,15 @@ fn Game.begin_next_generation(edit self, take succession: Succession, edit turn:
   @add_births(succession.cradles, edit turn)
   for family in @family_names() { @complete_family(family, edit turn) }
 
-  turn.announce("")
-  turn.announce("--- The wills are read ---")
-  for at in 0..@sleds.size {
-    // A sled that has married into another family still follows the will that was written for it.
-    name = @sleds[at].name
-    will = succession.plans.values().filter_map(plans => plans.wills.get(name)).first() else []
-    @bequeath(at, will, edit turn)
+  prove carries_on(old self, self)
+  prove has_same_owners(old self, self)
+  @read_wills(wills, edit turn)
+  prove carries_on(old self, self)
+  prove if (old self).is_in_order() {
+    every at, was in old @sleds { @has_passed_on(was, @sleds[at], wills[at]) }
   }
 
-  for family in @family_names() {
-    if @sleds_of(family).is_empty() { @give_sled(family, edit turn) }
-  }
-
+  @give_sleds(edit turn)
   @open_workshop(edit turn)
 }
 
@@ -155,6 +166,31 @@ fn Game.needs_foster_child(self, family: Name) -> Bool {
   children = @youngsters_of(family)
   last_winter = @year + winters_per_generation - 1
   children.size < children_per_family or not children.any(child => child.can_ride(last_winter))
+}
+
+// `wills` has one for each sled, in the same order.
+fn Game.read_wills(edit self, wills: [List<Name>], edit turn: Turn) {
+  require wills.size == @sleds.size
+  claim @sleds.size == wills.size
+  claim carries_on(old self, self) and identical(self, Game { ..old self, sleds: @sleds })
+  claim if (old self).is_in_order() {
+    every at, was in old @sleds { @has_passed_on(was, @sleds[at], wills[at]) }
+  }
+
+  turn.announce("")
+  turn.announce("--- The wills are read ---")
+  for done, will in wills {
+    invariant carries_on(old self, self) and identical(self, Game { ..old self, sleds: @sleds })
+    invariant every at, was in old @sleds {
+      if at >= done {
+        @sleds[at] == was
+      } else if (old self).is_in_order() {
+        @has_passed_on(was, @sleds[at], wills[at])
+      }
+    }
+
+    @bequeath(done, will, edit turn)
+  }
 }
 
 fn Game.bequeath(edit self, at: Int, will: [Name], edit turn: Turn) {
@@ -198,6 +234,15 @@ fn Game.bequeath(edit self, at: Int, will: [Name], edit turn: Turn) {
   why = if bequest is :by_will(_) { "" } else { ", as the nearest young relative" }
   turn.announce("    {heir.name} {heir.family} inherits {sled}{why}.")
   if heir.family != family { turn.announce("    {sled} leaves the {family} family!") }
+}
+
+fn Game.give_sleds(edit self, edit turn: Turn) {
+  claim carries_on(old self, self) and identical(self, Game { ..old self, sleds: @sleds })
+  claim (old @sleds).is_prefix_of(@sleds)
+
+  for family in @family_names() {
+    if @sleds_of(family).is_empty() { @give_sled(family, edit turn) }
+  }
 }
 
 fn Game.give_sled(edit self, family: Name, edit turn: Turn) {

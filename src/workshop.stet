@@ -47,9 +47,10 @@ spec fn has_done_job(before: Game, after: Game, job: Job) -> Bool {
 fn Game.do_job(edit self, family: Name, job: Job, edit turn: Turn) -> List<Text> {
   claim carries_on(old self, self)
   claim if succeeds and (old self).has_distinct_sleds() { has_done_job(old self, self, job) }
+  claim if job is not :fetch(..) { has_same_keepers(old self, self) }
 
   // A job never ends a step, since the family has yet to say whether it will race.
-  claim if succeeds and not (old self).family(family).is_away { @awaited().has(family) }
+  claim if succeeds { @must_choose(family) }
 
   _ = @workshop_for(family)
   deed = match job {
