@@ -3,7 +3,7 @@
 // A game moves in steps. In each, the families choose at the same time, and the step is settled
 // when the last of them has chosen. A move that's refused may leave the game half changed, so the
 // caller has to discard it.
-part custody, racing, weddings, wills, workshop
+part custody, lookalikes, racing, weddings, wills, workshop
 
 import server/store
 import ./hills { DiceCount, Hill }
@@ -118,7 +118,7 @@ pub fn Game.play(edit self, family: Name, move: Move, edit turn: Turn) -> List<T
     has_done_job(old self, self, job)
   }
 
-  @mark_away(family, false, edit turn)
+  @family(family).mark_away(false, edit turn)
   reply = @make_move(family, move, edit turn)
   prove carries_on(old self, self) and @step == old @step
   prove if move is not :job(:fetch(..)) { has_same_keepers(old self, self) }
@@ -130,7 +130,7 @@ pub fn Game.play(edit self, family: Name, move: Move, edit turn: Turn) -> List<T
   reply
 }
 
-inline fn Game.make_move(edit self, family: Name, move: Move, edit turn: Turn) -> List<Text> {
+fn Game.make_move(edit self, family: Name, move: Move, edit turn: Turn) -> List<Text> {
   if @phase is :over { fail Refusal("the game is over.") }
   match move {
     :job(job) => @do_job(family, job, edit turn)
@@ -149,16 +149,24 @@ pub fn Game.set_away(edit self, families: [Name], is_away: Bool, edit turn: Turn
     follows_wills(old self, self) and keeps_wills(old self, self)
   }
 
-  for family in families { @mark_away(family, is_away, edit turn) }
+  mark_all_away(edit @families, families, is_away, edit turn)
   @advance(edit turn)
 }
 
-fn Game.mark_away(edit self, family: Name, is_away: Bool, edit turn: Turn) {
-  claim carries_on(old self, self)
+fn mark_all_away(edit families: [Family], named: [Name], is_away: Bool, edit turn: Turn) {
+  claim every at, was in old families {
+    families[at] == if named.has(was.name) { Family { ..was, is_away } } else { was }
+  }
 
-  if @family(family).is_away == is_away { return }
-  @family(family).is_away = is_away
-  turn.announce("The {family} family is {if is_away { "away" } else { "back" }}.")
+  for edit family in families {
+    if named.has(family.name) { family.mark_away(is_away, edit turn) }
+  }
+}
+
+fn Family.mark_away(edit self, is_away: Bool, edit turn: Turn) {
+  if @is_away == is_away { return }
+  @is_away = is_away
+  turn.announce("The {@name} family is {if is_away { "away" } else { "back" }}.")
 }
 
 fn Game.play_for_absent(edit self, edit turn: Turn) {
@@ -199,14 +207,22 @@ pub fn Game.must_choose(self, family: Name) -> Bool {
   }
 }
 
+spec fn Game.is_held_up(self) -> Bool {
+  opaque
+
+  not @awaited().is_empty() or every family in @families { family.is_away }
+}
+
 // Settles every step that isn't waiting for anyone. If everyone is away, the game stands still.
 fn Game.advance(edit self, edit turn: Turn) {
   claim @step >= old @step
     and if @step == old @step { identical(self, old self) } else { @has_no_plans() }
   claim if (old self).is_in_order() { follows_wills(old self, self) }
   claim carries_on(old self, self)
-  claim if not (old self).awaited().is_empty() {
+  claim if (old self).is_held_up() {
     identical(self, old self) and identical(turn, old turn)
+  } else {
+    @step > old @step or old @phase is :over
   }
 
   while @awaited().is_empty() and @families.any(family => not family.is_away) {

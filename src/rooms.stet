@@ -1,8 +1,13 @@
 // A room is one table of players. The players' word is "table", which the code keeps for the store.
+part secrecy
+
 import codec
 import sha256
 import server/store
-import ./game { carries_on, Game, max_families, Move, min_families }
+import ./game {
+  await_the_same, carries_on, Game, look_alike, max_families, Move, min_families, Outcome,
+  play_in_both, set_away_in_both,
+}
 import ./names { Name }
 import ./protocol { Command, Query }
 import ./refusal { Refusal }
@@ -35,6 +40,10 @@ const game_lifetime = 24h * 30
 
 // The families that were told to hurry in one step of the game.
 data Warning { step: Int, families: List<Name>, given: Moment }
+
+fn Warning.late_among(self, awaited: [Name]) -> List<Name> {
+  awaited.filter(name => @families.has(name))
+}
 
 data Seat { family: Name, key_hash: [u8; 32] }
 
@@ -135,7 +144,7 @@ fn Room.hurry(edit self, family: Name, now: Moment, edit turn: Turn) {
 
   awaited = game.awaited()
   if @warning is some(warning) and warning.step == game.step {
-    late = awaited.filter(name => warning.families.has(name))
+    late = warning.late_among(awaited)
     if not late.is_empty() {
       if now < warning.given + grace_period { fail Refusal("their minute isn't up yet.") }
       return game.set_away(late, true, edit turn)

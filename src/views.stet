@@ -1,5 +1,5 @@
 // What one family is shown of a game. Another family's choices in this step never appear here.
-import ./game { coins_text, courtship_text, Game, Race, Succession, will_text, Workshop }
+import ./game { coins_text, courtship_text, Cradle, Game, Plans, Race, will_text, Workshop }
 import ./hills { DiceCount }
 import ./names { Name }
 import ./scoring
@@ -12,7 +12,8 @@ pub fn prompt(game: Game, family: Name) -> List<Text> {
   situation: List<Text> = match game.phase {
     :workshop(workshop) => workshop_lines(game, family, workshop)
     :race(race) => race_lines(game, family, race)
-    :wills(succession) => succession_lines(game, family, succession)
+    :wills(succession) =>
+      succession_lines(game, family, succession.cradles, succession.plans_of(family))
     :over => return ending(game)
   }
 
@@ -78,11 +79,11 @@ fn speed_note(speed: Int) -> Text {
   }
 }
 
-fn succession_lines(game: Game, family: Name, succession: Succession) -> List<Text> {
+fn succession_lines(game: Game, family: Name, cradles: [Cradle], plans: Plans) -> List<Text> {
   var lines: List<Text> = ["The children to come. One in four will be too big to inherit."]
   for name in game.family_names() {
     for parent in game.youngsters_of(name) {
-      children = succession.cradles.filter(cradle => cradle.parents.has(parent.name))
+      children = cradles.filter(cradle => cradle.parents.has(parent.name))
       if children.is_empty() { continue }
       owned = game.sleds.filter(sled => sled.owner() == parent.name).map(sled => sled.name)
       lines.push(
@@ -97,10 +98,10 @@ fn succession_lines(game: Game, family: Name, succession: Succession) -> List<Te
   lines.push("Your secret plans:")
   for sled in game.sleds_of(family) {
     if sled.owner() is none { continue }
-    lines.push("  {will_text(sled.name, succession.will_for(sled))}")
+    lines.push("  {will_text(sled.name, plans.will_for(sled))}")
   }
 
-  lines.push("  {courtship_text(succession.plans_of(family).courtship)}")
+  lines.push("  {courtship_text(plans.courtship)}")
   lines
 }
 

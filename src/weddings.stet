@@ -11,6 +11,11 @@ pub type Gift = Int where 0 <= it <= max_gift
 pub data Courtship { beloved: Name, gift: Gift }
 
 fn Game.court(edit self, family: Name, courtship: Courtship?) -> List<Text> {
+  claim if succeeds { has_replanned(old self, self, family) } else { identical(self, old self) }
+  claim if succeeds {
+    identical(@plans_of(family), Plans { ..(old self).plans_of(family), courtship })
+  }
+
   var succession = @succession_for(family)
   if courtship is some(wish) { @check_courtship(family, wish, succession.cradles) }
   succession.plans.get_or_insert(family, Plans {}).courtship = courtship

@@ -14,14 +14,16 @@ pub data Plans {
   is_sealed: Bool = false,
 }
 
+pub fn Plans.will_for(self, sled: Sled) -> List<Name> { @wills.get(sled.name) else [] }
+
 pub type Succession { pub readonly cradles: List<Cradle>, plans: Map<Name, Plans> = Map() }
 
 pub Succession is store.Row
 
 pub fn Succession.plans_of(self, family: Name) -> Plans { @plans.get(family) else Plans {} }
 
-pub fn Succession.will_for(self, sled: Sled) -> List<Name> {
-  @plans_of(sled.keeper.family()).wills.get(sled.name) else []
+fn Succession.will_for(self, sled: Sled) -> List<Name> {
+  @plans_of(sled.keeper.family()).will_for(sled)
 }
 
 // The family's share of the generation that's racing, or that has just grown up.
@@ -58,6 +60,21 @@ fn Game.choose_parents(self, family: Name, edit turn: Turn) -> [Name; children_p
   [grown[0], grown[1], if turn.roll() <= 2 { grown[0] } else { grown[2] }]
 }
 
+spec fn Game.plans_of(self, family: Name) -> Plans {
+  if @phase is :wills(succession) { succession.plans_of(family) } else { Plans {} }
+}
+
+// Says that nothing has changed but this family's plans.
+spec fn has_replanned(earlier: Game, later: Game, family: Name) -> Bool {
+  identical(later, Game { ..earlier, phase: later.phase })
+    and earlier.phase is :wills(was)
+    and later.phase is :wills(now)
+    and now.cradles == was.cradles
+    and every other: Name {
+      other == family or identical(now.plans_of(other), was.plans_of(other))
+    }
+}
+
 // Returns the succession if this family may still change its plans.
 fn Game.succession_for(self, family: Name) -> Succession {
   :wills(succession) = @phase else fail Refusal("that's for when the children have grown up.")
@@ -66,25 +83,30 @@ fn Game.succession_for(self, family: Name) -> Succession {
 }
 
 fn Game.write_will(edit self, family: Name, sled: Name, heirs: [Name]) -> List<Text> {
+  claim if succeeds { has_replanned(old self, self, family) } else { identical(self, old self) }
+  claim @plans_of(family).courtship == (old self).plans_of(family).courtship
   claim if succeeds and (old self).is_in_order() { has_written_will(old self, self, sled, heirs) }
   claim if succeeds { @must_choose(family) }
 
   var succession = @succession_for(family)
+  @check_will(family, sled, heirs, succession.cradles)
+  succession.plans.get_or_insert(family, Plans {}).wills[sled] = copy heirs
+  @phase = :wills(succession)
+  [will_text(sled, heirs)]
+}
+
+fn Game.check_will(self, family: Name, sled: Name, heirs: [Name], cradles: [Cradle]) {
   if @sleds[@own_sled(family, sled)].owner() is none {
     fail Refusal("{sled} is in the attic, and has no owner to bequeath it.")
   }
 
   for at, heir in heirs {
-    if not succession.cradles.any(cradle => cradle.name == heir) {
+    if not cradles.any(cradle => cradle.name == heir) {
       fail Refusal("{heir} isn't one of the children to come.")
     }
 
     if heirs[..at].has(heir) { fail Refusal("{heir} is named twice.") }
   }
-
-  succession.plans.get_or_insert(family, Plans {}).wills[sled] = copy heirs
-  @phase = :wills(succession)
-  [will_text(sled, heirs)]
 }
 
 pub fn will_text(sled: Name, heirs: [Name]) -> Text {
@@ -93,6 +115,11 @@ pub fn will_text(sled: Name, heirs: [Name]) -> Text {
 }
 
 fn Game.seal(edit self, family: Name, edit turn: Turn) -> List<Text> {
+  claim if succeeds { has_replanned(old self, self, family) } else { identical(self, old self) }
+  claim if succeeds {
+    identical(@plans_of(family), Plans { ..(old self).plans_of(family), is_sealed: true })
+  }
+
   var succession = @succession_for(family)
   succession.plans.get_or_insert(family, Plans {}).is_sealed = true
   @phase = :wills(succession)
