@@ -131,6 +131,14 @@ pub fn Game.play(edit self, family: Name, move: Move, edit turn: Turn) -> List<T
 }
 
 fn Game.make_move(edit self, family: Name, move: Move, edit turn: Turn) -> List<Text> {
+  // A will or a courtship makes no news, and leaves the family still to seal its plans.
+  claim if succeeds and move is :will(..) | :court(_) {
+    has_replanned(old self, self, family)
+      and identical(turn, old turn)
+      and (old self).must_choose(family)
+      and @must_choose(family)
+  }
+
   if @phase is :over { fail Refusal("the game is over.") }
   match move {
     :job(job) => @do_job(family, job, edit turn)

@@ -10,6 +10,36 @@ pub spec fn Room.looks_like(self, other: Room, viewer: Name) -> Bool {
     and look_alike(ours, theirs, viewer)
 }
 
+// A rival can't tell one will or courtship from another. They can't even tell that one was made,
+// unless it brings its family back from being away.
+pub fn plans_are_made_in_secret(
+  room: Room,
+  viewer: Name,
+  ticket: Ticket,
+  plans: [Move; 2],
+  now: Moment,
+  turn: Turn,
+) -> ProofOnly<Bool> fails nothing {
+  proved require every plan in plans { plan is :will(..) | :court(_) }
+  claim result
+
+  family = room.family_with(ticket) else return proof_only(true)
+  game = room.game else return proof_only(true)
+  var first = copy room, second = copy room, first_turn = copy turn, second_turn = copy turn
+  first_reply = give(edit first, ticket, :play(plans[0]), now, edit first_turn)
+  second_reply = give(edit second, ticket, :play(plans[1]), now, edit second_turn)
+
+  // Nothing of a refused command is kept.
+  proof_only(
+    if family != viewer and first_reply is :replied(_) and second_reply is :replied(_) {
+      first_turn.news == second_turn.news
+        and first.looks_like(second, viewer)
+        and (game.family(family).is_away
+          or (first_turn.news == turn.news and first.looks_like(room, viewer)))
+    }
+  )
+}
+
 // This covers `look`, `families`, `scores` and `story`.
 pub fn queries_keep_secrets(
   first: Room,

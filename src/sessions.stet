@@ -16,14 +16,15 @@ pub fn sit(request: SeatRequest) -> (Session, List<Text>) {
   match request {
     :new_table(family) => take_new_seat(none, family)
     :join(code, family) => take_new_seat(code, family)
-    :resume(code, key) => {
-      ticket = Ticket(code, key)
-      room = database.state().room(code)
-      family = room.family_with(ticket) else fail Refusal("that key doesn't fit that table.")
-      news_shown = max(room.news_count - recap_lines, 0)
-      (Session { ticket, news_shown }, ["Welcome back, {family} family."])
-    }
+    :resume(code, key) => resume(database.state(), Ticket(code, key))
   }
+}
+
+fn resume(state: State, ticket: Ticket) -> (Session, List<Text>) {
+  room = state.room(ticket.code)
+  family = room.family_with(ticket) else fail Refusal("that key doesn't fit that table.")
+  news_shown = max(room.news_count - recap_lines, 0)
+  (Session { ticket, news_shown }, ["Welcome back, {family} family."])
 }
 
 // With no code, the seat is at a new table.
@@ -72,4 +73,31 @@ pub fn Session.catch_up(edit self, state: State) -> List<Text>? {
   }
 
   lines
+}
+
+// ## Proofs of secrecy, which nothing calls. secrecy.stet has the rest.
+
+// Resuming gives the same greeting and the same session, so the recap starts at the same line.
+pub fn resuming_keeps_secrets(first: State, second: State, ticket: Ticket) -> Bool {
+  proved require first.looks_like(second, ticket)
+  claim succeeds and result
+
+  resume(first, ticket) == resume(second, ticket)
+}
+
+// This covers all that a player is sent without asking, including the recap.
+pub fn catching_up_keeps_secrets(first: State, second: State, session: Session) -> Bool
+    fails nothing {
+  proved require first.looks_like(second, session.ticket)
+  claim result
+
+  proof if first.rooms.row(session.ticket.code) is some(ours)
+      and second.rooms.row(session.ticket.code) is some(theirs)
+      and ours.family_with(session.ticket) is some(viewer) {
+    rooms.views_match(ours, theirs, viewer)
+  }
+
+  var first_session = copy session, second_session = copy session
+  first_session.catch_up(first) == second_session.catch_up(second)
+    and first_session == second_session
 }

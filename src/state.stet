@@ -122,6 +122,16 @@ pub fn State.news_from(self, code: Str, first: Int) -> List<Text> {
   @news.all().under(code).from((code, first)).values()
 }
 
+// Says that the ticket's room is the same in both states, but for the secrets of its holder's
+// rivals.
+pub spec fn State.looks_like(self, other: State, ticket: Ticket) -> Bool {
+  identical(@news, other.news)
+    and @rooms.row(ticket.code) is some(ours)
+    and other.rooms.row(ticket.code) is some(theirs)
+    and ours.family_with(ticket) is some(viewer)
+    and ours.looks_like(theirs, viewer)
+}
+
 // No seed is saved or used twice, so earlier throws say nothing about the next.
 fn new_turn() -> Turn {
   Turn(Random.bytes(8).le64(0) else panic("eight bytes were asked for"))
