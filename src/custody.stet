@@ -102,3 +102,19 @@ spec fn has_same_owners(earlier: Game, later: Game) -> Bool {
       and (was.keeper is :owner(..) or now.keeper == was.keeper)
   }
 }
+
+// ## Whose move it is
+
+// Every other family has the same coins, ribbons, sleds and plans.
+spec fn leaves_rivals_alone(earlier: Game, later: Game, family: Name) -> Bool {
+  later.families.size == earlier.families.size
+    and later.sleds.size >= earlier.sleds.size
+    and every at, was in earlier.families { was.name == family or later.families[at] == was }
+    and every at, was in earlier.sleds { was.keeper.family() == family or later.sleds[at] == was }
+    and every at, now in later.sleds {
+      now.keeper.family() == family or earlier.sleds.get(at) == now
+    }
+    and every rival: Name {
+      rival == family or identical(later.plans_of(rival), earlier.plans_of(rival))
+    }
+}

@@ -113,6 +113,9 @@ pub fn Game.play(edit self, family: Name, move: Move, edit turn: Turn) -> List<T
 
   claim if succeeds and move is not :will(..) { keeps_wills(old self, self) }
 
+  // Nothing of a rival's changes until a step is settled.
+  claim if succeeds and @step == old @step { leaves_rivals_alone(old self, self, family) }
+
   // A job changes just the parts that it names, and a swapped part keeps its wear.
   claim if succeeds and (old self).has_distinct_sleds() and move is :job(job) {
     has_done_job(old self, self, job)
@@ -131,6 +134,8 @@ pub fn Game.play(edit self, family: Name, move: Move, edit turn: Turn) -> List<T
 }
 
 fn Game.make_move(edit self, family: Name, move: Move, edit turn: Turn) -> List<Text> {
+  claim if succeeds { leaves_rivals_alone(old self, self, family) }
+
   // A will or a courtship makes no news, and leaves the family still to seal its plans.
   claim if succeeds and move is :will(..) | :court(_) {
     has_replanned(old self, self, family)

@@ -92,6 +92,11 @@ pub fn Room.run(
   now: Moment,
   edit turn: Turn,
 ) -> List<Text> {
+  // A move is played only for the family whose seat has this key.
+  claim before Game.play(_, family) {
+    any seat in old @seats { seat.family == family and seat.key_hash == ticket.key_hash }
+  }
+
   // Once a game has started, no command replaces it, harms its sleds or changes who plays whom.
   claim if old @game is some(earlier) {
     @game is some(later) and carries_on(earlier, later) and @seats == old @seats

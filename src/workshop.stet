@@ -49,6 +49,18 @@ fn Game.do_job(edit self, family: Name, job: Job, edit turn: Turn) -> List<Text>
   claim if succeeds and (old self).has_distinct_sleds() { has_done_job(old self, self, job) }
   claim if job is not :fetch(..) { has_same_keepers(old self, self) }
 
+  // The family pays the price that `help` gives.
+  spec price = match job {
+    :fetch(..) => 0
+    :mend(..) | :swap(..) => 1
+    :replace(..) => 2
+    :build(..) => 6
+  }
+
+  claim if succeeds {
+    @family(family).coins == (old self).family(family).coins - price
+  }
+
   // A job never ends a step, since the family has yet to say whether it will race.
   claim if succeeds { @must_choose(family) }
 
