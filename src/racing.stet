@@ -189,15 +189,40 @@ fn Game.ride(edit self, race: Race, racer: Racer, edit turn: Turn) -> Racer {
   Racer { ..racer, yards, dice: none, is_out: not sled.broken_slots().is_empty() }
 }
 
+spec fn prize(racer: Racer, racers: [Racer]) -> Int {
+  [5, 3, 2, 1].get(racers.count(other => other.yards > racer.yards)) else 0
+}
+
+spec fn prizes(family: Name, finishers: [Racer], racers: [Racer]) -> Int {
+  finishers.sum(racer => if racer.family == family { prize(racer, racers) } else { 0 })
+}
+
 fn Game.award_ribbons(edit self, racers: [Racer], edit turn: Turn) {
+  // Each family gets the prize for its own racer's place, and nobody's coins change.
+  claim if (old self).is_in_order() {
+    every at, was in old @families {
+      @families[at].coins == was.coins
+        and @families[at].ribbons == was.ribbons + prizes(was.name, racers, racers)
+    }
+  }
+
   claim has_same_keepers(old self, self)
   claim carries_on(old self, self)
 
   turn.announce("")
   turn.announce("--- The finish, {@year} ---")
-  for racer in racers.sorted_by(racer => -racer.yards) {
+  finishers = racers.sorted_by(racer => -racer.yards)
+  for done, racer in finishers {
+    invariant carries_on(old self, self)
+    invariant if (old self).is_in_order() {
+      every at, was in old @families {
+        @families[at].ribbons == was.ribbons + prizes(was.name, finishers[..done], racers)
+      }
+    }
+
     place = hills.place_of(racer.yards, racers.map(other => other.yards))
     ribbons = hills.ribbons_for(place)
+    prove ribbons == prize(racer, racers)
     @family(racer.family).ribbons += ribbons
     @sled(racer.sled).record_race(racer.rider, place, @year)
     turn.announce(

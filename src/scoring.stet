@@ -5,6 +5,13 @@ import ./sleds { Sled, Slot }
 
 // Everyone who has owned the sled, in order. Marrying doesn't make someone a new owner.
 pub fn owners(sled: Sled) -> List<Name> {
+  claim names.are_distinct(result)
+  claim every name: Name {
+    result.has(name) == any memory in sled.story {
+      memory.event is :passed(:owner(owner, _), _) and owner == name
+    }
+  }
+
   var found = List<Name>()
   for memory in sled.story {
     if memory.event is :passed(:owner(name, _), _) { found.push_unique(name) }
@@ -16,6 +23,9 @@ pub fn owners(sled: Sled) -> List<Name> {
 pub data Appraisal { owners: Int, from_parents: Int, originals: Int, generations_raced: Int }
 
 pub fn appraise(sled: Sled) -> Appraisal {
+  // A sled that has never raced scores nothing for its parts.
+  claim if not sled.story.any(memory => memory.event is :raced(..)) { result.part_points() == 0 }
+
   races = sled.story.filter(memory => memory.event is :raced(..))
   Appraisal {
     owners: owners(sled).size,
@@ -36,8 +46,22 @@ pub data Score { family: Name, ribbons: Int, history: Int, parts: Int }
 
 pub fn Score.total(self) -> Int { @ribbons + @history + @parts }
 
+spec fn points(score: Score) -> Int { score.ribbons + score.history + score.parts }
+
 // The highest score is first.
 pub fn standings(game: Game) -> List<Score> {
+  claim is_permutation(result.map(score => score.family), game.family_names())
+  claim every at in 1..result.size { points(result[at - 1]) >= points(result[at]) }
+
+  // Each family is given its own ribbons, and the points of just the sleds that it has.
+  claim every score in result {
+    appraisals =
+      game.sleds.filter(sled => sled.keeper.family() == score.family).map(sled => appraise(sled))
+    game.families.any(family => family.name == score.family and family.ribbons == score.ribbons)
+      and score.history == appraisals.sum(worth => worth.owners + worth.from_parents)
+      and score.parts == appraisals.sum(worth => worth.originals * worth.generations_raced)
+  }
+
   scores = game.families.map(family => {
     appraisals = game.sleds_of(family.name).map(sled => appraise(sled))
     Score {
@@ -53,6 +77,17 @@ pub fn standings(game: Game) -> List<Score> {
 
 // Families that tie for the lead all win.
 pub fn winners(scores: [Score]) -> List<Name> {
+  claim every family: Name {
+    result.has(family) == any score in scores {
+      score.family == family and every other in scores { points(other) <= points(score) }
+    }
+  }
+
+  // Somebody always wins.
+  claim scores.is_empty() or not result.is_empty() by {
+    if scores.max_by(score => points(score)) is some(best) { prove result.has(best.family) }
+  }
+
   scores
     .filter(score => scores.all(other => other.total() <= score.total()))
     .map(score => score.family)

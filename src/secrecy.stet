@@ -120,7 +120,7 @@ pub proof fn views_match(first: Room, second: Room, viewer: Name) {
   claim if first.looks_like(second, viewer)
       and first.game is some(ours)
       and second.game is some(theirs) {
-    views.prompt(ours, viewer) == views.prompt(theirs, viewer)
+    if views.prompt(ours, viewer) returns lines { views.prompt(theirs, viewer) == lines }
   }
 
   if first.looks_like(second, viewer) and first.game is some(ours) and second.game is some(theirs) {

@@ -52,6 +52,8 @@ data Wedding { suitor: Name, beloved: Name, left_family: Name }
 
 // The family with the fewest ribbons proposes first.
 fn Game.hold_weddings(edit self, edit succession: Succession, edit turn: Turn) {
+  // Gifts only move coins between families.
+  claim @families.sum(family => family.coins) == (old @families).sum(family => family.coins)
   claim has_same_owners(old self, self)
   claim carries_on(old self, self)
 
@@ -78,6 +80,8 @@ fn Game.propose(
   courted: [Name],
   edit turn: Turn,
 ) -> Wedding? {
+  // A gift only moves coins between families.
+  claim @families.sum(it => it.coins) == (old @families).sum(it => it.coins)
   claim carries_on(old self, self)
 
   Courtship { beloved, gift } = courtship
