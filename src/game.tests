@@ -1,5 +1,6 @@
 import random
 import ./audit
+import ./referee { Referee }
 import ./scoring
 import ./views
 
@@ -471,6 +472,7 @@ fn expect_fair_inheritance(before: Game, after: Game, wills: Map<Name, List<Name
 
 fn play_at_random(seed: Int, families: [Name]) {
   var table = Table(seed, families), luck = random.stream(seed, 1), wills = Map<Name, List<Name>>()
+  var referee = Referee(table.game)
   while table.game.phase is not :over {
     before = copy table.game
     family = pick(edit luck, before.awaited())
@@ -480,6 +482,11 @@ fn play_at_random(seed: Int, families: [Name]) {
 
     after = table.game
     expect audit.has_each_sled_in_one_place(after) and audit.keeps_every_story(before, after)
+    referee.note(family, move)
+    for line in table.turn.news { referee.hear(line, after) }
+    referee.expect_same_books(after)
+    if after.step != before.step { referee.expect_same_scores(after) }
+
     if move is :will(sled, heirs) { wills[sled] = heirs }
     if move is :will(..) | :court(_) { expect table.turn.news.is_empty() }
     if after.step == before.step {
@@ -492,6 +499,7 @@ fn play_at_random(seed: Int, families: [Name]) {
 
   expect table.game.year == 1997
   ending = views.prompt(table.game, families[0])
+  referee.expect_same_ending(ending)
   for sled in table.game.sleds { expect ending.has("~~~ The story of {sled.name} ~~~") }
 }
 

@@ -1,0 +1,235 @@
+// A referee for the random games, who keeps the books by the words of `rules` and `help`. They hear
+// the moves and the news, and work out every coin, ribbon, part and point without the game's code.
+import ./game { Courtship, Game, Job, Move }
+import ./hills { Terrain }
+import ./names { Name }
+import ./sleds { Keeper, Part, Slot }
+import ./views
+
+type Entry {
+  keeper: Keeper,
+  parts: List<Part>,  // Left, right, front and back.
+  owners: List<Name>,
+  from_parents: Int = 0,
+  generations_raced: Set<Int> = Set(),
+}
+
+fn Entry.new(name: Name, owner: Name, family: Name) -> Entry {
+  parts = List.filled(4, Part { original_of: name })
+  Entry { keeper: :owner(owner, family), parts, owners: [owner] }
+}
+
+type Rider { sled: Name, age: Int, yards: Int = 0, dice: Int? = none }
+
+pub type Referee {
+  coins: Map<Name, Int> = Map(),
+  ribbons: Map<Name, Int> = Map(),
+  sleds: Map<Name, Entry> = Map(),
+  winters: Int = 1,
+  terrain: Terrain = :meadow,
+  riders: Map<Name, Rider> = Map(),          // By family.
+  courtships: Map<Name, Courtship> = Map(),  // By family.
+}
+
+pub fn Referee.new(game: Game) -> Referee {
+  var referee = Referee {}
+  for family in game.family_names() {
+    referee.coins[family] = 4
+    referee.ribbons[family] = 0
+
+    [heirloom, newer] = game.sleds_of(family)[..] else panic("a family starts with two sleds")
+    eldest = game.riders_of(family)[0]
+    referee.sleds[heirloom.name] = Entry {
+      keeper: :attic(family),
+      parts: [2, 1, 1, 1].map(wear => Part { original_of: heirloom.name, wear }),
+      owners: eldest.parents,
+    }
+
+    referee.sleds[newer.name] = Entry(newer.name, eldest.name, family)
+  }
+
+  referee
+}
+
+// ## Following the game
+
+// Notes a move that the game has accepted.
+pub fn Referee.note(edit self, family: Name, move: Move) {
+  match move {
+    :job(job) => @note_job(family, job)
+    :roll(count) => @riders[family].dice = count
+    :court(some(courtship)) => @courtships[family] = courtship
+    :court(none) => _ = @courtships.swap_remove(family)
+    :enter(..) | :rest | :will(..) | :seal => {}
+  }
+}
+
+fn Referee.note_job(edit self, family: Name, job: Job) {
+  match job {
+    :mend(sled, slot) => {
+      @coins[family] -= 1
+      @sleds[sled].parts[Int(slot)].wear -= 1
+    }
+    :replace(sled, slot) => {
+      @coins[family] -= 2
+      @sleds[sled].parts[Int(slot)] = Part { original_of: none }
+    }
+    :swap(first, second, slot) => {
+      @coins[family] -= 1
+      part = copy @sleds[first].parts[Int(slot)]
+      @sleds[first].parts[Int(slot)] = @sleds[second].parts[Int(slot)]
+      @sleds[second].parts[Int(slot)] = part
+    }
+    :build(sled, child) => {
+      @coins[family] -= 6
+      @sleds[sled] = Entry(sled, child, family)
+    }
+    :fetch(sled, child) => {
+      @sleds[sled].keeper = :owner(child, family)
+      @sleds[sled].owners.push_unique(child)
+    }
+  }
+}
+
+// `game` is as it stands after the news.
+pub fn Referee.hear(edit self, line: Str, game: Game) {
+  if Terrain.all.first_where(terrain => line == "--- {terrain.title} ---") is some(terrain) {
+    @terrain = terrain
+  }
+
+  match line.replace(",", "").replace(":", "").replace(".", "").words().list()[..] {
+    ["===", "Winter", ..] => {
+      @winters += 1
+      for family in game.family_names() { @coins[family] += 2 }
+    }
+    [child, family, "aged", _, "drags", sled, ..] =>
+      @enter(names.parse(family), names.parse(sled), names.parse(child), game)
+    [_, family, "throws", faces, ..] =>
+      @ride(names.parse(family), faces.split('+').map(face => number(face)))
+    ["---", "The", "finish", ..] => @finish_race()
+    [_, family, "proposes", "to", beloved, home, .., throw, answer] => {
+      is_accepted =
+        @propose(names.parse(family), names.parse(beloved), names.parse(home), number(throw))
+      expect is_accepted == (answer == "YES!")
+      if is_accepted {
+        expect game.tree.person(names.parse(beloved)).family == family
+      }
+    }
+    ["---", "The", "wills", "are", "read", ..] => @note_heirs(game)
+    ["The", family, .., "joiner", "builds", sled, "for", child] => {
+      expect @sleds.all((_, entry) => entry.keeper.family() != family)
+      @sleds[names.parse(sled)] = Entry(names.parse(sled), names.parse(child), names.parse(family))
+    }
+    else => {}
+  }
+}
+
+fn number(word: Str) -> Int { word.to_int() else panic("{word} isn't a number") }
+
+fn Referee.generation(self) -> Int { (@winters - 1) / 3 }
+
+fn Referee.enter(edit self, family: Name, sled: Name, child: Name, game: Game) {
+  rider = game.tree.person(child)
+  age = 1905 + 30 * @generation() + (@winters - 1) % 3 - rider.born
+  expect rider.family == family and age <= 12 and not @riders.has(family)
+  expect @sleds[sled].keeper is :owner(_, holder) and holder == family
+  @riders[family] = Rider { sled, age }
+}
+
+fn Referee.ride(edit self, family: Name, throw: [Int]) {
+  edit rider = @riders[family]
+  edit parts = @sleds[rider.sled].parts
+  chosen = rider.dice.take() else 2  // A family that's away throws two.
+  expect throw.size == chosen and parts.all(part => part.wear < 5)
+
+  weight = if rider.age >= 11 { 1 } else { 0 }
+  if throw.sum() <= @terrain.limit - weight - (parts[2].wear + parts[3].wear) / 2 {
+    rider.yards += max(throw.sum() + weight - (parts[0].wear + parts[1].wear) / 2, 0)
+  }
+
+  for face in throw.filter(face => face >= 5) {
+    edit part = parts[face - 5 + if @terrain.wears_slats { 2 } else { 0 }]
+    part.wear = min(part.wear + 1, 5)
+  }
+}
+
+fn Referee.finish_race(edit self) {
+  generation = @generation()
+  for family, rider in @riders {
+    @ribbons[family] += [5, 3, 2, 1, 0][@riders.count((_, other) => other.yards > rider.yards)]
+    @sleds[rider.sled].generations_raced.add(generation)
+  }
+
+  @riders.clear()
+}
+
+// Returns true if the answer has to be yes.
+fn Referee.propose(edit self, family: Name, beloved: Name, home: Name, throw: Int) -> Bool {
+  courtship = @courtships.swap_remove(family) else panic("{family} is courting nobody")
+  expect courtship.beloved == beloved
+  @coins[family] -= courtship.gift
+  @coins[home] += courtship.gift
+  throw + courtship.gift >= 5
+}
+
+// This takes the game's word for who inherits, which `expect_fair_inheritance` checks.
+fn Referee.note_heirs(edit self, game: Game) {
+  for name, edit entry in @sleds {
+    keeper = game.sled(name).keeper
+    if entry.keeper is :owner(owner, _) and keeper is :owner(heir, _) {
+      entry.owners.push_unique(heir)
+      if game.tree.person(heir).parents.has(owner) { entry.from_parents += 1 }
+    }
+
+    entry.keeper = keeper
+  }
+
+  @courtships.clear()
+}
+
+// ## Checking it
+
+pub fn Referee.expect_same_books(self, game: Game) {
+  for family in game.families {
+    expect family.coins == @coins[family.name] and family.ribbons == @ribbons[family.name]
+  }
+
+  expect game.sleds.map(sled => sled.name) == @sleds.keys()
+  for sled in game.sleds {
+    expect sled.keeper == @sleds[sled.name].keeper
+    expect Slot.all.map(slot => sled.part(slot)) == @sleds[sled.name].parts
+  }
+}
+
+// Returns the family's ribbons, history, parts and total.
+fn Referee.score(self, family: Name) -> List<Int> {
+  var history = 0, parts = 0
+  for name, entry in @sleds {
+    if entry.keeper.family() != family { continue }
+    history += entry.owners.size + entry.from_parents
+    for part in entry.parts {
+      if part.original_of == name and part.wear < 5 { parts += entry.generations_raced.size }
+    }
+  }
+
+  [@ribbons[family], history, parts, @ribbons[family] + history + parts]
+}
+
+// Checks the table that `scores` prints.
+pub fn Referee.expect_same_scores(self, game: Game) {
+  expected = @ribbons.keys()
+    .sorted_by(family => -@score(family)[3])
+    .map(family => "{family} {@score(family).map(points => "{points}").join(" ")}")
+  expect views.scores(game)[1..].map(row => row.words().list().join(" ")) == expected
+}
+
+pub fn Referee.expect_same_ending(self, ending: [Text]) {
+  expect @winters == 12
+  expect ending.filter(line => line.starts_with("It remembers"))
+    == @sleds.map((_, entry) => "It remembers {entry.owners.join(", ")}.")
+
+  best = @ribbons.keys().map(family => @score(family)[3]).max()
+  winners = @ribbons.keys().filter(family => @score(family)[3] == best)
+  verdict = if winners.size == 1 { "family wins!" } else { "families share the win!" }
+  expect ending.last() == "The {winners.join(" and ")} {verdict}"
+}
