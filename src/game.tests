@@ -10,6 +10,8 @@ const three_families: List<Name> = ["Alder", "Birch", "Cedar"]
 type Table { game: Game, turn: Turn }
 
 fn Table.new(seed: Int = 1, families: [Name] = three_families) -> Table {
+  require Set.of(families).size == families.size  // A room refuses a name that's taken.
+
   var turn = Turn(seed)
   game = Game(families, edit turn)
   Table { game, turn }
@@ -437,14 +439,30 @@ fn random_move(game: Game, family: Name, edit luck: random.Rng) -> Move {
   }
 }
 
-// Within a step, a move touches nothing of a rival's, and tells them nothing of a will or a throw.
-fn expect_rivals_untouched(before: Game, after: Game, family: Name, move: Move) {
+// Within a step, a move touches nothing of a rival's, and doesn't make their choice for them.
+fn expect_rivals_untouched(before: Game, after: Game, family: Name) {
   for rival in before.family_names().filter(name => name != family) {
     expect after.family(rival) == before.family(rival)
     expect after.sleds_of(rival) == before.sleds_of(rival)
-    if move is :will(..) | :court(_) {
-      expect views.prompt(after, rival) == views.prompt(before, rival)
+    expect after.must_choose(rival) == before.must_choose(rival)
+  }
+}
+
+// Within a step, a rival is told nothing of a will or a courtship. They may learn that dice have
+// been picked up, but not how many.
+fn expect_rivals_told_nothing(before: Game, after: Table, family: Name, move: Move) {
+  var decoy = Table { game: before, turn: Turn(0) }
+  match move {
+    :will(..) | :court(_) => if before.family(family).is_away {
+      decoy.game.set_away([family], false, edit decoy.turn)
     }
+    :roll(count) => decoy.play(family, :roll(count % 4 + 1))
+    :job(_) | :enter(..) | :rest | :seal => return
+  }
+
+  expect after.turn.news == decoy.turn.news
+  for rival in before.family_names().filter(name => name != family) {
+    expect views.prompt(after.game, rival) == views.prompt(decoy.game, rival)
   }
 }
 
@@ -470,41 +488,77 @@ fn expect_fair_inheritance(before: Game, after: Game, wills: Map<Name, List<Name
   }
 }
 
-fn play_at_random(seed: Int, families: [Name]) {
-  var table = Table(seed, families), luck = random.stream(seed, 1), wills = Map<Name, List<Name>>()
-  var referee = Referee(table.game)
+// Returns the move that was accepted, if any. Unruly players also come and go, move when they
+// haven't been asked to, and repeat moves from earlier in the game.
+fn Table.act_at_random(
+  edit self,
+  is_unruly: Bool,
+  past: [Move],
+  edit luck: random.Rng,
+) -> (Name, Move)? {
+  is_out_of_turn = is_unruly and (@game.awaited().is_empty() or luck.below(3) == 0)
+  family = pick(edit luck, if is_out_of_turn { @game.family_names() } else { @game.awaited() })
+  var move = random_move(@game, family, edit luck)
+  @turn = Turn(luck.next())
+  if is_unruly {
+    match luck.below(12) {
+      0 => {
+        @game.set_away([family], not @game.family(family).is_away, edit @turn)
+        return none
+      }
+      1 | 2 => move = pick(edit luck, past)
+      else => {}
+    }
+  }
+
+  if @refusal(family, move) is none { (family, move) } else { none }
+}
+
+fn play_at_random(seed: Int, is_unruly: Bool) {
+  all_families: List<Name> = ["Alder", "Birch", "Cedar", "Dahl", "Elm"]
+  var table = Table(seed, all_families[..3 + seed.floor_mod(3)]), luck = random.stream(seed, 1)
+  var referee = Referee(table.game), wills = Map<Name, List<Name>>()
+  var past: List<Move> = [:court(none), :enter(none, none)]
   while table.game.phase is not :over {
     before = copy table.game
-    family = pick(edit luck, before.awaited())
-    move = random_move(before, family, edit luck)
-    table.turn = Turn(luck.next())
-    if table.refusal(family, move) is not none { continue }
-
+    accepted = table.act_at_random(is_unruly, past, edit luck)
     after = table.game
+    if accepted is some((family, move)) {
+      past.push(move)
+      referee.note(family, move)
+      if move is :will(sled, heirs) { wills[sled] = heirs }
+      if after.step == before.step {
+        expect_rivals_untouched(before, after, family)
+        expect_rivals_told_nothing(before, table, family, move)
+      } else {
+        expect move is not :job(_) | :will(..) | :court(_)
+      }
+    }
+
     expect audit.has_each_sled_in_one_place(after) and audit.keeps_every_story(before, after)
-    referee.note(family, move)
     for line in table.turn.news { referee.hear(line, after) }
     referee.expect_same_books(after)
-    if after.step != before.step { referee.expect_same_scores(after) }
+    if after.step == before.step { continue }
 
-    if move is :will(sled, heirs) { wills[sled] = heirs }
-    if move is :will(..) | :court(_) { expect table.turn.news.is_empty() }
-    if after.step == before.step {
-      expect_rivals_untouched(before, after, family, move)
-    } else if before.phase is :wills(_) {
+    referee.expect_same_scores(after)
+    if before.phase is :wills(_) {
       expect_fair_inheritance(before, after, wills)
       wills.clear()
     }
   }
 
   expect table.game.year == 1997
-  ending = views.prompt(table.game, families[0])
+  ending = views.prompt(table.game, "Alder")
   referee.expect_same_ending(ending)
   for sled in table.game.sleds { expect ending.has("~~~ The story of {sled.name} ~~~") }
 }
 
 test "whatever the families try, the game ends and its rules hold" {
   set_time_limit(120s)
-  all_families: List<Name> = ["Alder", "Birch", "Cedar", "Dahl", "Elm"]
-  for seed in 0..60 { play_at_random(seed, all_families[..3 + seed % 3]) }
+  play_at_random(each(0..60), is_unruly: false)
+}
+
+test "the rules also hold when families come and go, and move out of turn" {
+  set_time_limit(120s)
+  play_at_random(each(60..120), is_unruly: true)
 }

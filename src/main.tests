@@ -274,6 +274,53 @@ test "a will is shown to the family that wrote it, and to the others only when i
   })
 }
 
+// Returns all that a family is told for these lines, and then on resuming from a new connection.
+fn snoop(family: Str, lines: [Text], key: Key, new_connection: Str) -> List<Text> {
+  [receive(family)]
+    + lines.map(line => send(family, line))
+    + [send(new_connection, key.resume_line)]
+}
+
+test "a rival's answers, refusals and recap are the same once I've made my plans" {
+  with_server(() => {
+    keys = start_game()
+    for _ in 0..2 { _ = trio_sends("rest") }
+
+    // Each family has one such row, as in "Ada Alder will have Finn, and owns Comet".
+    rows = trio_sends("rest")
+      .replace(",", "")
+      .lines()
+      .filter(line => line.contains(" owns "))
+      .map(line => line.words().map(word => "{word}"))
+    (owners, heirs, sleds) =
+      (rows.map(row => row[0]), rows.map(row => row[4]), rows.map(row => row[row.size - 1]))
+    probes: List<Text> = [
+      "will {sleds[1]} {heirs[2]}",
+      "court {owners[2]} 1",
+      "will {sleds[0]} {heirs[2]}",
+      "will {sleds[1]} {heirs[2]} {heirs[2]}",
+      "court {owners[1]}",
+      "court {heirs[2]}",
+      "mend {sleds[0]} left",
+      "roll 1",
+      "hurry",
+      "back",
+      "look",
+      "families",
+      "scores",
+      "story {sleds[0]}",
+    ]
+    before = snoop("birch", probes, keys[1], "phone")
+    expect before.count(reply => reply.starts_with("Sorry")) == 8
+
+    expect send("alder", "will {sleds[0]} {heirs[2]}") == "{sleds[0]} is left to {heirs[2]}.\n"
+    for beloved in owners[1..] {
+      expect send("alder", "court {beloved} 3").starts_with("You are courting {beloved}")
+      expect snoop("birch", probes, keys[1], "phone of {beloved}") == before
+    }
+  })
+}
+
 test "a line may have 400 bytes, and a longer one ends only that connection" {
   with_server(() => {
     keys = seat(["alder", "birch"])
