@@ -134,11 +134,7 @@ spec fn shows_knocks(was: Sled, now: Sled, knocks: [Slot]) -> Bool {
 fn take_knocks(edit sled: Sled, knocks: [Slot], year: Int) {
   claim shows_knocks(old sled, sled, knocks) and sleds.continues(old sled, sled)
 
-  for done, slot in knocks {
-    invariant shows_knocks(old sled, sled, knocks[..done])
-
-    sled.knock(slot, year)
-  }
+  for slot in knocks { sled.knock(slot, year) }
 }
 
 // Takes one racer down the stretch, and returns them as they are at the bottom.

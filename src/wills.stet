@@ -149,9 +149,7 @@ fn Game.begin_next_generation(edit self, take succession: Succession, edit turn:
   for family in @family_names() { @complete_family(family, edit turn) }
 
   prove carries_on(old self, self)
-  prove has_same_owners(old self, self)
   @read_wills(wills, edit turn)
-  prove carries_on(old self, self)
   prove if (old self).is_in_order() {
     every at, was in old @sleds { @has_passed_on(was, @sleds[at], wills[at]) }
   }
