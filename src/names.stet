@@ -54,3 +54,11 @@ pub fn pick(choices: Str, is_taken: fn(Name) -> Bool, edit dice: random.Rng) -> 
 }
 
 expect each(for_people, for_sleds).words().all(word => is_name(word))
+
+// Running out of names would stop a game for good. Each of five families has four founders, and
+// then three births and at most two foster children in each of three generations.
+expect Set.of(for_people.words().map(word => parse(word))).size >= 5 * (4 + 3 * 5)
+
+// They start with two sleds each, and spend 26 coins each at 6 a sled. The joiner may help four of
+// them in each of three generations.
+expect Set.of(for_sleds.words().map(word => parse(word))).size >= 5 * 2 + 5 * 26 / 6 + 4 * 3
