@@ -70,6 +70,13 @@ pub fn Room.is_abandoned(self, now: Moment) -> Bool {
 pub fn Room.families(self) -> List<Name> { @seats.map(seat => seat.family) }
 
 pub fn Room.family_with(self, ticket: Ticket) -> Name? {
+  claim match result {
+    some(family) => any seat in @seats {
+      seat.family == family and seat.key_hash == ticket.key_hash
+    }
+    none => every seat in @seats { seat.key_hash != ticket.key_hash }
+  }
+
   @seats.first_where(seat => seat.key_hash == ticket.key_hash)?.family
 }
 
@@ -92,7 +99,11 @@ pub fn Room.run(
   now: Moment,
   edit turn: Turn,
 ) -> List<Text> {
-  // A move is played only for the family whose seat has this key.
+  // Every command needs a seat's key, and a move is played only for that seat's family.
+  claim if succeeds {
+    any seat in old @seats { seat.key_hash == ticket.key_hash }
+  }
+
   claim before Game.play(_, family) {
     any seat in old @seats { seat.family == family and seat.key_hash == ticket.key_hash }
   }
