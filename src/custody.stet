@@ -1,5 +1,5 @@
 // What it means for a game to keep its sleds safe. The claims in the other files use these terms.
-// audit.stet checks the same rules on every save, and shares no code with them but `continues`.
+// audit.stet has the versions that are checked on every save.
 part of game
 
 // Every sled has exactly one owner or sits in one attic. Everyone lives in one of the families, so

@@ -1,4 +1,5 @@
-// What a family may know of a game. secrecy.stet proves that it's told nothing else.
+// Games that look alike to one family, and proofs that they still do after the same move. Only the
+// proofs in secrecy.stet call this code.
 part of game
 
 // Says that two games differ at most in the wills and courtships of the viewer's rivals.
@@ -43,7 +44,7 @@ pub data Effect { game: Game, turn: Turn, outcome: Outcome = :replied([]) }
 pub spec fn agree(first: Effect, second: Effect, viewer: Name, step: Int) -> Bool {
   first.outcome == second.outcome
     and if first.game.step == step {
-      first.turn.news == second.turn.news and look_alike(first.game, second.game, viewer)
+      identical(first.turn, second.turn) and look_alike(first.game, second.game, viewer)
     } else {
       second.game.step != step
     }
@@ -66,6 +67,8 @@ pub fn with_away(take game: Game, families: [Name], is_away: Bool, take turn: Tu
   game.set_away(families, is_away, edit turn)
   Effect { game, turn }
 }
+
+// These three are lemmas. Each makes the calls that it compares, so that they're known to return.
 
 fn move_in_both(first: Game, second: Game, viewer: Name, family: Name, move: Move, turn: Turn) {
   proved require look_alike(first, second, viewer)

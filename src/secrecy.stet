@@ -87,6 +87,9 @@ pub fn commands_keep_secrets(
   first_reply = give(edit first, ticket, command, now, edit first_turn)
   second_reply = give(edit second, ticket, command, now, edit second_turn)
   proof views_match(first, second, viewer)
+  prove (first.game?.step == step) == (second.game?.step == step) by { cases command }
+  prove if first.game?.step == step { first.looks_like(second, viewer) } by { cases command }
+  prove if first.game?.step == step { identical(first_turn, second_turn) } by { cases command }
   if first.game?.step != step { return proof_only(second.game?.step != step) }
 
   proof_only(
