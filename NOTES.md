@@ -28,6 +28,7 @@ Beyond those:
   it's the owner, or else the eldest who fits.
 - Entering a race, resting, picking up dice and sealing are final. A will or a courtship can be
   changed until it's sealed.
+- Rivals can tell that you've picked up your dice, but not how many until they're thrown.
 - Riders who go equally far share a place and its ribbons. A rider whose sled breaks keeps the
   yards so far. Families that tie for the highest score share the win.
 - A part swaps only with the same part of another sled. It's original again if it's swapped back.
@@ -37,6 +38,7 @@ Beyond those:
 - A family with fewer than three children, or none who fits all three winters, fosters children of
   7, who are nobody's relatives. A family with no sled at all is given a new one.
 - A sled in an attic has no will and stays there until it's fetched. It still scores for its family.
+- Only an inheritance scores as passing from parent to child. Fetching a parent's sled doesn't.
 - The last generation writes no wills: the game ends after the twelfth winter.
 - A family that's away races its least worn sled with two dice, spends nothing, and seals whatever
   it had written. Any move brings it back. If every family is away, the game stands still.

@@ -36,22 +36,47 @@ and kept. If someone stops answering, `hurry` lets the game go on without them.
 
 ## What's proved
 
-- Given the people's ages and how closely each is related, a sled goes to the first heir in its
-  will who is small enough to ride. If there's none, it goes to the nearest young relative, the
-  elder in a tie. It goes to an attic only if there's no young relative. Working out those ages and
-  relations, finding the will and handing the sled over are only tested.
-- Swapping a part moves it with its wear and its origin, and changes no other part. That the `swap`
-  command picks the right sleds is only tested.
-- Whoever has a sled is in its story, and nothing that a sled can do changes or drops what's
-  already there. Printing the story is only tested.
-- A throw is a spill exactly when it's over the limit, and a spill gains nothing.
+- **Inheritance.** When the wills are read, each owned sled follows the will last written for it in
+  that generation, even if its owner has married. It ends up with the first heir who is small enough
+  to ride, in that heir's family. If there's none, it goes to the nearest young relative: the elder
+  in a tie, and then the first in the family tree. Failing that, it goes to its owner's attic. At
+  other times a sled changes hands only by `fetch`. How closely two people are related is only
+  tested.
+- **One place for each sled.** After any command, every sled has exactly one owner or sits in one
+  attic. None is lost or doubled, until its table is abandoned. Whoever has a sled is in its story,
+  and nothing there is ever changed or dropped. Printing the story is only tested.
+- **Parts.** `swap` trades the named part of the two named sleds, with its wear and its origin.
+  `mend` takes one wear off the named part, and `replace` fits a new one. None of them changes any
+  other part of any sled. A ride wears only the racer's sled, by the fives and sixes that were
+  thrown, and an inherited sled keeps its parts as they were. That a race is just those rides is
+  only tested.
+- **Secrecy.** Until the wills are read, nothing that a room tells you depends on a rival's will or
+  courtship. That covers `look`, `families`, `scores` and `story`, the reply or refusal to each of a
+  seated player's commands, the news, and the recap on `resume`. You can tell only who has sealed,
+  and that an absent family has come back. The proofs stop at the lines that are made: saving and
+  sending them is only tested, and nothing checks how long a reply takes. That your number of dice
+  stays secret is only tested.
+- **Playing your own family.** Every command at a table needs a seat's key, no two seats have the
+  same family, and a move is played for that seat's. The move itself changes no rival's coins,
+  ribbons, sleds or plans, though it may end a step, and so set off a race or the weddings. That a
+  connection holds only its own key is only tested, and so is who counts as away.
+- **Scoring.** A throw is a spill exactly when it's over the limit, and a spill gains nothing. A
+  finish gives each racer the ribbons for their place, a job costs its price, and weddings neither
+  make nor lose coins. The standings give each family its ribbons and its own sleds' points, and
+  just the highest totals win. Working out the yards and each sled's points is only tested.
 
-Two rules are checked on every save, and a move that would break one isn't saved: every sled has
-exactly one owner or sits in one attic, and no sled is lost from a game or forgets its story.
+The proofs say what a command does if it finishes. That a fair move is accepted, and that no command
+panics, is only tested. They take the store's word for what it saves, and follow each game from its
+start. So the rules on where sleds are, and on their stories, are also checked on every save, which
+covers games that an earlier version began.
 
-The rest is only tested. That includes scoring, weddings, that wills and courtships stay secret,
-that nobody can play another's family, and that an answered move survives a crash or a power cut.
-The tests play whole games at random, and test/play.py plays 24 at once against the built server.
+## What's tested
+
+The rest is only tested, including who marries whom, and that an answered move survives a crash or a
+power cut. The tests play 120 whole games at random, half of them with families who come and go and
+move out of turn. After every move, a referee (src/referee.tests) checks each family's coins and
+ribbons, and each sled's keeper and parts, against books of their own. They also check the scores
+and the winner. test/play.py plays 24 games at once against the built server.
 
 ## The code
 
@@ -61,6 +86,7 @@ Everything is in src/. The game's rules never wait, and are given their dice.
 |-|-|
 | sleds, people, inheritance, hills | one sled, the family tree, who inherits, and one throw |
 | game, with its parts workshop, racing, wills and weddings | a game's state, and each move |
+| custody and lookalikes (parts of game), and secrecy (a part of rooms) | the terms that claims use, and the proofs of secrecy |
 | scoring, stories, views, help | points, and what players read |
 | rooms, state, audit | seats, the saved tables, and the rules on every save |
 | protocol, sessions, talk, main | parsing, connections and startup |
