@@ -67,7 +67,7 @@ pub fn commands_keep_secrets(
   turn: Turn,
 ) -> ProofOnly<Bool> fails nothing {
   proved require first.looks_like(second, viewer)
-  claim result by { cases command }
+  claim result
 
   (step, family) = (first.game?.step, first.family_with(ticket))
   if family is some(mover) and first.game is some(ours) and second.game is some(theirs) {
@@ -87,9 +87,9 @@ pub fn commands_keep_secrets(
   first_reply = give(edit first, ticket, command, now, edit first_turn)
   second_reply = give(edit second, ticket, command, now, edit second_turn)
   proof views_match(first, second, viewer)
-  prove (first.game?.step == step) == (second.game?.step == step) by { cases command }
-  prove if first.game?.step == step { first.looks_like(second, viewer) } by { cases command }
-  prove if first.game?.step == step { identical(first_turn, second_turn) } by { cases command }
+  prove (first.game?.step == step) == (second.game?.step == step)
+  prove if first.game?.step == step { first.looks_like(second, viewer) }
+  prove if first.game?.step == step { identical(first_turn, second_turn) }
   if first.game?.step != step { return proof_only(second.game?.step != step) }
 
   proof_only(
