@@ -24,6 +24,12 @@ test "the odds that players are shown" {
   expect spill_percent(handling, 4) == 76  // 986 in 1,296
 }
 
+test "a spill that takes three sixes is shown as a risk" {
+  big_child = handling(:meadow, Sled("Comet", :attic("Alder"), 1900), 11)
+  expect run(:meadow, big_child, [6, 6, 6]).has_spilled
+  expect spill_percent(big_child, 3) == 1  // 1 in 216
+}
+
 expect [30, 12, 30, 0].map(yards => place_of(yards, [30, 12, 30, 0])) == [1, 3, 1, 4]
 
 test "a hill has three different stretches" (seed: Int) {
