@@ -30,6 +30,25 @@ test "a spill that takes three sixes is shown as a risk" {
   expect spill_percent(big_child, 3) == 1  // 1 in 216
 }
 
+fn every_throw(count: Int) -> List<List<Die>> {
+  if count == 0 { return [[]] }
+  faces: List<Die> = [1, 2, 3, 4, 5, 6]
+  every_throw(count - 1).flat_map(throw => faces.map(face => throw + [face]))
+}
+
+// The limits run from one that every throw is over to one that none is.
+test "the odds are within a point of the truth, and only a certainty is shown as 0% or 100%" {
+  handling = Handling { limit: each(0..=24), speed: 0 }
+  count: DiceCount = each(1, 2, 3, 4)
+  throws = every_throw(count)
+  spills = throws.count(throw => run(:meadow, handling, throw).has_spilled)
+
+  shown = spill_percent(handling, count)
+  expect (shown * throws.size - 100 * spills).abs() < throws.size
+  expect (shown == 0) == (spills == 0)
+  expect (shown == 100) == (spills == throws.size)
+}
+
 expect [30, 12, 30, 0].map(yards => place_of(yards, [30, 12, 30, 0])) == [1, 3, 1, 4]
 
 test "a hill has three different stretches" (seed: Int) {
