@@ -29,6 +29,7 @@ Beyond those:
 - Entering a race, resting, picking up dice and sealing are final. A will or a courtship can be
   changed until it's sealed.
 - Rivals can tell that you've picked up your dice, but not how many until they're thrown.
+- The chance of a spill is shown to the nearest percent, but as 0% or 100% only when that's certain.
 - Riders who go equally far share a place and its ribbons. A rider whose sled breaks keeps the
   yards so far. Families that tie for the highest score share the win.
 - A part swaps only with the same part of another sled. It's original again if it's swapped back.

@@ -69,7 +69,8 @@ pub fn run(terrain: Terrain, handling: Handling, throw: [Die]) -> Run {
   Run { yards: max(total + handling.speed, 0), has_spilled: false, knocks }
 }
 
-// The chance of a spill with this many dice, to the nearest percent.
+// The chance of a spill with this many dice, to the nearest percent. Players take 0 and 100 at
+// their word, so nothing is rounded to those.
 pub fn spill_percent(handling: Handling, count: DiceCount) -> Int {
   var totals: List<Int> = [0]
   for _ in 0..count {
@@ -77,7 +78,8 @@ pub fn spill_percent(handling: Handling, count: DiceCount) -> Int {
   }
 
   spills = totals.count(total => total > handling.limit)
-  (200 * spills + totals.size) / (2 * totals.size)
+  nearest = (200 * spills + totals.size) / (2 * totals.size)
+  if 0 < spills < totals.size { nearest.clamp(1, 99) } else { nearest }
 }
 
 // Riders who go equally far share a place.
