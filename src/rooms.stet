@@ -190,6 +190,11 @@ fn Room.play(edit self, family: Name, move: Move, edit turn: Turn) -> List<Text>
 // ## What players are shown
 
 pub fn Room.answer(self, ticket: Ticket, query: Query) -> List<Text> {
+  // Looking needs a seat's key too.
+  claim if succeeds {
+    any seat in @seats { seat.key_hash == ticket.key_hash }
+  }
+
   family = @seated_family(ticket)
   game = @game else return [
     "At table {ticket.code}: {@families().join(", ")}.",

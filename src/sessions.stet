@@ -21,6 +21,10 @@ pub fn sit(request: SeatRequest) -> (Session, List<Text>) {
 }
 
 fn resume(state: State, ticket: Ticket) -> (Session, List<Text>) {
+  // A seat's key always gets that seat back, and no other key does.
+  claim succeeds == state.admits(ticket)
+  claim if succeeds { result.0.ticket == ticket }
+
   room = state.room(ticket.code)
   family = room.family_with(ticket) else fail Refusal("that key doesn't fit that table.")
   news_shown = max(room.news_count - recap_lines, 0)
@@ -56,6 +60,9 @@ pub fn Session.is_behind(self, state: State) -> Bool {
 
 // Returns what the player has yet to see, or none if the seat is gone.
 pub fn Session.catch_up(edit self, state: State) -> List<Text>? {
+  // A table's news goes only to those who still have a seat there.
+  claim (result is not none) == state.admits(@ticket)
+
   room = try state.rooms.get(@ticket.code)
   family = try room.family_with(@ticket)
 

@@ -122,6 +122,11 @@ pub fn State.news_from(self, code: Str, first: Int) -> List<Text> {
   @news.all().under(code).from((code, first)).values()
 }
 
+// Says that the ticket's key is for a seat in the room that it names.
+pub spec fn State.admits(self, ticket: Ticket) -> Bool {
+  @rooms.row(ticket.code) is some(room) and room.family_with(ticket) is not none
+}
+
 // Says that the ticket's room is the same in both states, but for the secrets of its holder's
 // rivals.
 pub spec fn State.looks_like(self, other: State, ticket: Ticket) -> Bool {
