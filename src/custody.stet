@@ -105,6 +105,15 @@ spec fn has_same_owners(earlier: Game, later: Game) -> Bool {
 
 // ## Whose move it is
 
+// The sled, rider and dice that a family has chosen for this winter's race.
+spec fn Game.entry_of(self, family: Name) -> Racer? {
+  match @phase {
+    :workshop(workshop) => workshop.racers.first_where(racer => racer.family == family)
+    :race(race) => race.racer_of(family)
+    :wills(_) | :over => none
+  }
+}
+
 // Every other family has the same coins, ribbons, sleds and plans.
 spec fn leaves_rivals_alone(earlier: Game, later: Game, family: Name) -> Bool {
   later.families.size == earlier.families.size

@@ -136,6 +136,15 @@ pub fn Game.play(edit self, family: Name, move: Move, edit turn: Turn) -> List<T
 fn Game.make_move(edit self, family: Name, move: Move, edit turn: Turn) -> List<Text> {
   claim if succeeds { leaves_rivals_alone(old self, self, family) }
 
+  // Nobody enters a race for a rival, takes them out of one, or picks up their dice.
+  claim if succeeds {
+    every rival: Name {
+      rival == family
+        or (@entry_of(rival) == (old self).entry_of(rival)
+          and @must_choose(rival) == (old self).must_choose(rival))
+    }
+  }
+
   // A will or a courtship makes no news, and leaves the family still to seal its plans.
   claim if succeeds and move is :will(..) | :court(_) {
     has_replanned(old self, self, family)

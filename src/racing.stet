@@ -35,6 +35,14 @@ fn Game.enter_race(
   rider_name: Name?,
   edit turn: Turn,
 ) -> List<Text> {
+  // A race wears a sled, so a family can enter only its own.
+  claim if succeeds {
+    @phase is :workshop(entered)
+      and entered.racers.last() is some(racer)
+      and racer.family == family
+      and any own in @sleds { own.name == racer.sled and own.keeper.family() == family }
+  }
+
   var workshop = @workshop_for(family)
   sled = if sled_name is some(name) {
     @sleds[@own_sled(family, name)]
