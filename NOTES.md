@@ -47,6 +47,7 @@ Beyond those:
 - Anyone with a table's code can take a free seat. A lost `resume` line can't be replaced.
 - A table is removed after 30 days in which nobody moves or talks, or one day if it never started.
 - The server holds 5,000 tables. An address may try to open 30 a day, and ask for 120 seats a
-  minute. A seat may send 200 commands at once, and then 5 a second.
+  minute. A seat may send 200 commands at once, and then 5 a second. Those that only read, such as
+  `look` and `rules`, aren't counted.
 - A line over 400 bytes ends the connection, and so do ten silent minutes without a seat.
 - Resuming shows the table's last 20 lines. A client more than 500 lines behind skips ahead.

@@ -31,8 +31,9 @@ Everyone chooses at the same time. A line that starts with `>` asks for your cho
 | | `court Ada 2` | propose to a rival's Ada, with a gift of two coins |
 | | `seal` | make your plans final |
 
-Races win ribbons. A sled scores for its owners, and for the original parts that it has raced on
-and kept. If someone stops answering, `hurry` lets the game go on without them.
+Races win ribbons. A sled scores for its owners. It also scores for the original parts that it ends
+with, once for each generation in which it raced. If someone stops answering, `hurry` lets the game
+go on without them.
 
 ## What's proved
 
@@ -47,28 +48,34 @@ and kept. If someone stops answering, `hurry` lets the game go on without them.
   and nothing there is ever changed or dropped. Printing the story is only tested.
 - **Parts.** `swap` trades the named part of the two named sleds, with its wear and its origin.
   `mend` takes one wear off the named part, and `replace` fits a new one. None of them changes any
-  other part of any sled. A ride wears only the racer's sled, by the fives and sixes that were
-  thrown, and an inherited sled keeps its parts as they were. That a race is just those rides is
-  only tested.
+  other part of any sled. An inherited sled keeps its parts as they were. A ride wears only the
+  racer's sled, by the fives and sixes of one throw. That it's the throw you chose and were shown,
+  and that a race is just those rides, is only tested.
 - **Secrecy.** Until the wills are read, nothing that a room tells you depends on a rival's will or
   courtship. That covers `look`, `families`, `scores` and `story`, the reply or refusal to each of a
   seated player's commands, the news, and the recap on `resume`. You can tell only who has sealed,
   and that an absent family has come back. The proofs stop at the lines that are made: saving and
   sending them is only tested, and nothing checks how long a reply takes. That your number of dice
   stays secret is only tested.
-- **Playing your own family.** Every command at a table needs a seat's key, no two seats have the
-  same family, and a move is played for that seat's. The move itself changes no rival's coins,
-  ribbons, sleds or plans, though it may end a step, and so set off a race or the weddings. That a
-  connection holds only its own key is only tested, and so is who counts as away.
-- **Scoring.** A throw is a spill exactly when it's over the limit, and a spill gains nothing. A
+- **Playing your own family.** It takes a seat's key to resume, to give a command at a table, to
+  look at it or to hear its news. No two seats have the same family, and a move is played for that
+  seat's. You can race only your own family's sled. Your move changes no rival's coins, ribbons,
+  sleds, race entry, dice, will or courtship, though it may be the last that the table was waiting
+  for, and so set off a race or the weddings. That a connection holds only its own key is only
+  tested, and so is who counts as away.
+- **Scoring.** A throw is a spill exactly when it's over the limit, and a spill is worth no yards. A
   finish gives each racer the ribbons for their place, a job costs its price, and weddings neither
   make nor lose coins. The standings give each family its ribbons and its own sleds' points, and
-  just the highest totals win. Working out the yards and each sled's points is only tested.
+  just the highest totals win. Working out a rider's limit, odds and total yards, and each sled's
+  points, is only tested.
 
-The proofs say what a command does if it finishes. That a fair move is accepted, and that no command
-panics, is only tested. They take the store's word for what it saves, and follow each game from its
-start. So the rules on where sleds are, and on their stories, are also checked on every save, which
-covers games that an earlier version began.
+The proofs say what a move does once the game has it, if it finishes. It's only tested that the line
+you type reaches the game as that move and nothing more, that a fair move is accepted, and that no
+command panics.
+
+They also take the store's word for what it saves, and follow each game from its start. So the rules
+on where sleds are, and on their stories, are checked on every save too, which covers games that an
+earlier version began.
 
 ## What's tested
 
