@@ -8,6 +8,18 @@
 - **Who is the "nearest" relative?** Here it's counted in steps between parent and child, through
   a shared ancestor: a child is 1, a niece 3, a cousin's child 5. In-laws aren't relatives.
 - **What if there's no young relative?** Here the sled goes to the attic of its owner's family.
+- **Should a part score for races that it sat out?** Here it does. For 8 coins, a family can swap a
+  sled's four originals onto another sled, race on that one's parts, and swap them back for full
+  points. The alternative is to count each part's own races.
+- **Does a parent's sled from the attic pass "from parent to child"?** Here it doesn't, so fetching
+  the sled that each family starts with there scores 1 point and not 2.
+- **Should a `hurry` warning lapse?** Here it stands until the table moves on. If everyone leaves
+  after one and comes `back` next week, the next `hurry` plays for the warned families at once. A
+  fresh minute on coming back would let two families stall for good, by leaving in turn.
+- **Should a game go on with one family present?** Here it does, so after a minute's warning that
+  family can play it to the end in moments. The alternative is to pause until a second is back.
+- **Should a move that's typed ahead count?** Here it does, so if the last to roll sends `roll 3`
+  twice, the second is their final choice for the next stretch. The alternative is to refuse it.
 
 ## Rules that must always hold
 1. My sled goes to the first eligible heir in my will. If there's none, it goes to the nearest
@@ -39,7 +51,7 @@ Beyond those:
 - A family with fewer than three children, or none who fits all three winters, fosters children of
   7, who are nobody's relatives. A family with no sled at all is given a new one.
 - A sled in an attic has no will and stays there until it's fetched. It still scores for its family.
-- Only an inheritance scores as passing from parent to child. Fetching a parent's sled doesn't.
+- Only an inheritance scores as passing from parent to child.
 - The last generation writes no wills: the game ends after the twelfth winter.
 - A family that's away races its least worn sled with two dice, spends nothing, and seals whatever
   it had written. Any move brings it back. If every family is away, the game stands still.

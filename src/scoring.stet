@@ -39,7 +39,7 @@ pub fn appraise(sled: Sled) -> Appraisal {
 
 pub fn Appraisal.history_points(self) -> Int { @owners + @from_parents }
 
-// Original parts count only as far as they were risked, or the best sled would be one never ridden.
+// Original parts count only as far as their sled has raced, or the best would be one never ridden.
 pub fn Appraisal.part_points(self) -> Int { @originals * @generations_raced }
 
 pub data Score { family: Name, ribbons: Int, history: Int, parts: Int }
