@@ -1,6 +1,6 @@
 // These tests run the real main on a simulated network, disk and clock.
 import tasks
-import server/scenarios { day, move_clock, power_loss, start, wait, write_bytes }
+import server/scenarios { day, move_clock, power_loss, send_sigterm, start, wait, write_bytes }
 
 with scenarios
 
@@ -111,6 +111,15 @@ fn start_game() -> List<Key> {
   keys
 }
 
+// Finds one of the family's sleds, and a child to come, in what it's shown at the wills.
+fn sled_and_heir_in(shown: Str) -> (Text, Text) {
+  view = shown.lines()
+  sled =
+    view.first_where(line => line.contains(" is left to "))?.words().first() else panic("no sled")
+  heir = view.last_where(line => line.contains(" will have "))?.words().get(4) else panic("no heir")
+  (sled, heir.trim_suffix(","))
+}
+
 test "a game needs three families, and takes no more once it has started" {
   with_server(() => {
     code = seat(["alder", "birch"])[0].code
@@ -210,6 +219,59 @@ test "a warning from an earlier step doesn't count" {
   })
 }
 
+const warning_to_cedar = "Hurry up, Cedar! In a minute, another `hurry` will go on without you.\n"
+const too_soon = "Sorry, their minute isn't up yet.\n"
+
+// When Cedar was warned, with a sled and an heir for Cedar's will.
+data Warned { at: Moment, keys: List<Key>, sled: Text, heir: Text }
+
+// Alder and Birch seal their plans, and Alder's `hurry` warns Cedar.
+fn warn_cedar_at_wills() -> Warned {
+  keys = start_game()
+  for _ in 0..3 { _ = trio_sends("rest") }
+  (sled, heir) = sled_and_heir_in(send("cedar", "look"))
+  for family in ["birch", "alder"] { _ = send(family, "seal") }
+
+  at = Clock.now()
+  expect send("alder", "hurry") == warning_to_cedar
+  Warned { at, keys, sled, heir }
+}
+
+// Returns what arrives for this line, without any news from before it.
+fn send_at(moment: Moment, connection: Str, line: Str) -> Text {
+  _ = write_bytes(connection, "", 100ms)
+  wait(moment - Clock.now())
+  send(connection, line)
+}
+
+test "after five minutes, `hurry` gives a fresh warning with a minute of its own" {
+  with_server(() => {
+    Warned { at, sled, heir, .. } = warn_cedar_at_wills()
+    expect send_at(at + 59s, "alder", "hurry") == too_soon
+    expect send_at(at + 5m, "alder", "hurry") == warning_to_cedar
+    expect send("cedar", "will {sled} {heir}").contains("{sled} is left to {heir}.\n")
+    expect send_at(at + 5m + 59s, "alder", "hurry") == too_soon
+    expect send_at(at + 6m, "birch", "hurry").starts_with("The Cedar family is away.\n")
+  })
+}
+
+test "a warning lapses while everyone has left and the server is stopped" {
+  with_server(() => {
+    keys = warn_cedar_at_wills().keys
+    for family in trio { _ = send(family, "leave") }
+    send_sigterm()
+    wait(day * 7)
+    start([])
+
+    for at in [2, 0] {
+      _ = send("{trio[at]} again", keys[at].resume_line)
+      expect send("{trio[at]} again", "back").contains(" family is back.\n")
+    }
+
+    expect send("alder again", "hurry") == warning_to_cedar
+  })
+}
+
 test "a game stands still when everyone has left, and their keys still work" {
   with_server(() => {
     keys = start_game()
@@ -256,14 +318,10 @@ test "a will is shown to the family that wrote it, and to the others only when i
   with_server(() => {
     _ = start_game()
     for _ in 0..2 { _ = trio_sends("rest") }
-    view = trio_sends("rest").lines()
-    sled =
-      view.first_where(line => line.contains(" is left to "))?.words().first() else panic("no sled")
-    heir =
-      view.last_where(line => line.contains(" will have "))?.words().get(4) else panic("no heir")
-    will = "{sled} is left to {heir.trim_suffix(",")}."
+    (sled, heir) = sled_and_heir_in(trio_sends("rest"))
+    will = "{sled} is left to {heir}."
 
-    expect send("alder", "will {sled} {heir.trim_suffix(",")}") == "{will}\n"
+    expect send("alder", "will {sled} {heir}") == "{will}\n"
     expect send("alder", "look").contains(will) and receive("birch") == ""
     for query in ["look", "families", "scores", "story {sled}"] {
       expect not send("birch", query).contains("{sled} is left to")
