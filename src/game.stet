@@ -171,6 +171,11 @@ pub fn Game.set_away(edit self, families: [Name], is_away: Bool, edit turn: Turn
     follows_wills(old self, self) and keeps_wills(old self, self)
   }
 
+  // Just the named families come or go, however many steps are then settled.
+  claim every at, was in old @families {
+    @families[at].is_away == if families.has(was.name) { is_away } else { was.is_away }
+  }
+
   mark_all_away(edit @families, families, is_away, edit turn)
   @advance(edit turn)
 }

@@ -222,7 +222,8 @@ test "a warning from an earlier step doesn't count" {
 const warning_to_cedar = "Hurry up, Cedar! In a minute, another `hurry` will go on without you.\n"
 const too_soon = "Sorry, their minute isn't up yet.\n"
 
-// When Cedar was warned, with a sled and an heir for Cedar's will.
+// When the warning was heard, with a sled and an heir for Cedar's will. The network's delay varies,
+// so it's rooms.tests that tries the exact limits.
 data Warned { at: Moment, keys: List<Key>, sled: Text, heir: Text }
 
 // Alder and Birch seal their plans, and Alder's `hurry` warns Cedar.
@@ -232,9 +233,8 @@ fn warn_cedar_at_wills() -> Warned {
   (sled, heir) = sled_and_heir_in(send("cedar", "look"))
   for family in ["birch", "alder"] { _ = send(family, "seal") }
 
-  at = Clock.now()
   expect send("alder", "hurry") == warning_to_cedar
-  Warned { at, keys, sled, heir }
+  Warned { at: Clock.now(), keys, sled, heir }
 }
 
 // Returns what arrives for this line, without any news from before it.
@@ -249,9 +249,11 @@ test "after five minutes, `hurry` gives a fresh warning with a minute of its own
     Warned { at, sled, heir, .. } = warn_cedar_at_wills()
     expect send_at(at + 59s, "alder", "hurry") == too_soon
     expect send_at(at + 5m, "alder", "hurry") == warning_to_cedar
+
+    again = Clock.now()
     expect send("cedar", "will {sled} {heir}").contains("{sled} is left to {heir}.\n")
-    expect send_at(at + 5m + 59s, "alder", "hurry") == too_soon
-    expect send_at(at + 6m, "birch", "hurry").starts_with("The Cedar family is away.\n")
+    expect send_at(again + 59s, "alder", "hurry") == too_soon
+    expect send_at(again + 1m, "birch", "hurry").starts_with("The Cedar family is away.\n")
   })
 }
 

@@ -115,6 +115,34 @@ pub fn Room.run(
     if @game is some(started) { started.is_in_order() }
   }
 
+  // `hurry` makes a family away only if it was warned of this same choice, at least one minute and
+  // less than five minutes ago, and still hasn't made it. Otherwise only its own `leave` does.
+  claim if succeeds and old @game is some(earlier) and @game is some(later) {
+    every at, was in earlier.families {
+      if later.families[at].is_away and not was.is_away {
+        if command is :hurry {
+          old @warning is some(warning)
+            and warning.families.has(was.name)
+            and warning.step == earlier.step
+            and 1m <= now - warning.given < 5m
+            and earlier.must_choose(was.name)
+        } else {
+          command is :leave and (old self).family_with(ticket) == was.name
+        }
+      }
+    }
+  }
+
+  // Only a `hurry` that's accepted changes the warning. The new one names whoever is awaited, and
+  // nobody is played for.
+  claim if @warning != old @warning {
+    succeeds
+      and command is :hurry
+      and identical(@game, old @game)
+      and @game is some(game)
+      and @warning == Warning { step: game.step, families: game.awaited(), given: now }
+  }
+
   family = @seated_family(ticket)
   match command {
     :say(message) => turn.announce("[{family}] {message}")
