@@ -13,9 +13,6 @@
   points. The alternative is to count each part's own races.
 - **Does a parent's sled from the attic pass "from parent to child"?** Here it doesn't, so fetching
   the sled that each family starts with there scores 1 point and not 2.
-- **Should a `hurry` warning lapse?** Here it stands until the table moves on. If everyone leaves
-  after one and comes `back` next week, the next `hurry` plays for the warned families at once. A
-  fresh minute on coming back would let two families stall for good, by leaving in turn.
 - **Should a game go on with one family present?** Here it does, so after a minute's warning that
   family can play it to the end in moments. The alternative is to pause until a second is back.
 - **Should a move that's typed ahead count?** Here it does, so if the last to roll sends `roll 3`
@@ -30,6 +27,8 @@
 5. Nobody else sees my will, or whom I'm courting, until the wills are read.
 6. Only I can play my family, spend its coins or touch its sleds.
 7. A move that the server has answered is never lost, even if the server crashes.
+8. `hurry` makes me away only if I was warned about this same choice at least one minute and less
+   than five minutes ago, and still haven't made it.
 
 ## Other rules that a player would notice
 The game's own rules, with their numbers, are what the `rules` command prints (src/help.stet).
@@ -55,6 +54,9 @@ Beyond those:
 - The last generation writes no wills: the game ends after the twelfth winter.
 - A family that's away races its least worn sled with two dice, spends nothing, and seals whatever
   it had written. Any move brings it back. If every family is away, the game stands still.
+- A `hurry` warning lapses five minutes after it was given, or when the table moves on. The next
+  `hurry` then warns whoever is awaited, and plays for nobody. Time counts while the server is
+  stopped. A refused `hurry`, talking, leaving, resuming and coming back don't restart a warning.
 - Hanging up doesn't make a family away. `leave` does, and before the game starts it frees the seat.
 - Anyone with a table's code can take a free seat. A lost `resume` line can't be replaced.
 - A table is removed after 30 days in which nobody moves or talks, or one day if it never started.

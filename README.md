@@ -32,8 +32,9 @@ Everyone chooses at the same time. A line that starts with `>` asks for your cho
 | | `seal` | make your plans final |
 
 Races win ribbons. A sled scores for its owners. It also scores for the original parts that it ends
-with, once for each generation in which it raced. If someone stops answering, `hurry` lets the game
-go on without them.
+with, once for each generation in which it raced. If someone stops answering, `hurry` warns them. A
+minute later, another `hurry` lets the game go on without them. The warning lapses after five
+minutes.
 
 ## What's proved
 
@@ -62,7 +63,12 @@ go on without them.
   seat's. You can race only your own family's sled. Your move changes no rival's coins, ribbons,
   sleds, race entry, dice, will or courtship, though it may be the last that the table was waiting
   for, and so set off a race or the weddings. That a connection holds only its own key is only
-  tested, and so is who counts as away.
+  tested.
+- **Being away.** A command makes you away only if it's your own `leave`, or a `hurry` when you were
+  warned about this same choice at least one minute and less than five minutes ago, and still
+  haven't made it. Only an accepted `hurry` changes a warning, and then it names whoever is awaited
+  and plays for nobody. It's only tested that you're shown the warning, that the times come from the
+  server's clock, and that `hurry` does warn or go on when it should.
 - **Scoring.** A throw is a spill exactly when it's over the limit, and a spill is worth no yards. A
   finish gives each racer the ribbons for their place, a job costs its price, and weddings neither
   make nor lose coins. The standings give each family its ribbons and its own sleds' points, and

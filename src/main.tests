@@ -244,6 +244,40 @@ fn send_at(moment: Moment, connection: Str, line: Str) -> Text {
   send(connection, line)
 }
 
+test "a warning stands for just under five minutes" {
+  with_server(() => {
+    at = warn_cedar_at_wills().at
+    expect send_at(at + 59s, "alder", "hurry") == too_soon
+    news = send_at(at + 4m + 59s, "alder", "hurry")
+    expect news.starts_with("The Cedar family is away.\n") and news.contains("The wills are read")
+  })
+}
+
+test "resuming, talking and writing a will don't restart a warning" {
+  with_server(() => {
+    Warned { at, keys, sled, heir } = warn_cedar_at_wills()
+    _ = send("cedar", "quit")
+    expect send_at(at + 30s, "phone", keys[2].resume_line).starts_with("Welcome back, Cedar")
+    expect send("phone", "say Nearly done") == "[Cedar] Nearly done\n"
+    _ = send("phone", "will {sled} {heir}")
+
+    news = send_at(at + 1m, "alder", "hurry")
+    expect news.starts_with("The Cedar family is away.\n")
+    expect news.contains("Cedar: \"{sled} is left to {heir}.\"")
+  })
+}
+
+test "a warning outlasts a short stop of the server, during which its minute runs" {
+  with_server(() => {
+    Warned { at, keys, .. } = warn_cedar_at_wills()
+    power_loss()
+    wait(50s)
+    start([])
+    _ = send("again", keys[0].resume_line)
+    expect send_at(at + 1m, "again", "hurry").starts_with("The Cedar family is away.\n")
+  })
+}
+
 test "after five minutes, `hurry` gives a fresh warning with a minute of its own" {
   with_server(() => {
     Warned { at, sled, heir, .. } = warn_cedar_at_wills()

@@ -35,11 +35,16 @@ pub fn new_code() -> Text {
 pub fn new_key() -> Text { codec.hex(Random.bytes(16)) }
 
 const grace_period = 60s
+const warning_lifetime = 5m
 const unstarted_lifetime = 24h
 const game_lifetime = 24h * 30
 
 // The families that were told to hurry in one step of the game.
 data Warning { step: Int, families: List<Name>, given: Moment }
+
+fn Warning.stands(self, step: Int, now: Moment) -> Bool {
+  step == @step and now < @given + warning_lifetime
+}
 
 fn Warning.late_among(self, awaited: [Name]) -> List<Name> {
   awaited.filter(name => @families.has(name))
@@ -179,7 +184,8 @@ fn Room.come_back(edit self, family: Name, edit turn: Turn) -> List<Text> {
   if game.step == step { views.prompt(game, family) } else { [] }
 }
 
-// The first `hurry` in a step is a warning. Another, after the grace period, goes on without them.
+// The first `hurry` is a warning. While that stands, another after the grace period goes on without
+// those who are late.
 fn Room.hurry(edit self, family: Name, now: Moment, edit turn: Turn) {
   edit game = @started_game()
   if game.phase is :over { fail Refusal("the game is over.") }
@@ -187,7 +193,7 @@ fn Room.hurry(edit self, family: Name, now: Moment, edit turn: Turn) {
   if game.must_choose(family) { fail Refusal("make your own choice first.") }
 
   awaited = game.awaited()
-  if @warning is some(warning) and warning.step == game.step {
+  if @warning is some(warning) and warning.stands(game.step, now) {
     late = warning.late_among(awaited)
     if not late.is_empty() {
       if now < warning.given + grace_period { fail Refusal("their minute isn't up yet.") }
