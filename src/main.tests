@@ -308,6 +308,20 @@ test "a warning lapses while everyone has left and the server is stopped" {
   })
 }
 
+test "a family that answers a warning in time isn't made away" {
+  with_server(() => {
+    _ = start_game()
+    _ = send("alder", "race")
+    expect send("alder", "hurry").starts_with("Hurry up, Birch, Cedar!")
+
+    at = Clock.now()
+    _ = send_at(at + 30s, "birch", "race")
+    news = send_at(at + 1m, "alder", "hurry").lines()
+    expect news.filter(line => line.ends_with(" is away.")) == ["The Cedar family is away."]
+    expect send("alder", "roll 2").ends_with("Waiting for Birch.\n")
+  })
+}
+
 test "a game stands still when everyone has left, and their keys still work" {
   with_server(() => {
     keys = start_game()
