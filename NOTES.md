@@ -29,6 +29,8 @@
 7. A move that the server has answered is never lost, even if the server crashes.
 8. `hurry` makes me away only if I was warned about this same choice at least one minute and less
    than five minutes ago, and still haven't made it.
+9. The move that's played has exactly the sleds, part, people, dice and gift that I typed, with
+   heirs in my order.
 
 ## Other rules that a player would notice
 The game's own rules, with their numbers, are what the `rules` command prints (src/help.stet).
