@@ -1,5 +1,6 @@
 import random
 import ./audit
+import ./protocol
 import ./referee { Referee }
 import ./scoring
 import ./views
@@ -404,6 +405,75 @@ test "a family that's away spends nothing, and the will that it had written stan
 
   table.everyone_plays(:rest)
   expect table.game.year == 1936 and table.game.family("Alder").coins == 12
+}
+
+// ## Typed lines
+
+fn Table.types(edit self, family: Name, line: Str) {
+  some(:command(:play(move))) = protocol.parse(line) else panic("that isn't a move")
+  @play(family, move)
+}
+
+// Puts a new sled of this name, for Alder's eldest, in place of one that Alder started with.
+fn Table.give_alder(edit self, name: Name, in_place_of: Name) {
+  eldest = @game.youngsters_of("Alder")[0].name
+  @game.sled(in_place_of) = Sled(name, :owner(eldest, "Alder"), 1905)
+}
+
+fn Table.edit_cradle(edit self, at: Int, change: fn(edit Cradle)) {
+  :wills(succession) = edit @game.phase else panic("it isn't time for wills")
+  change(edit succession.cradles[at])
+}
+
+test "a will's third heir inherits when the first two are too big, ahead of a nearer relative" {
+  var table = table_at_wills()
+  table.give_alder("Comet", in_place_of: table.new_sled("Alder"))
+  for at, name in ["Finn", "Bo", "Ada"] {
+    table.edit_cradle(at + 1, cradle => cradle.name = names.parse(name))
+  }
+
+  nearer = table.cradles("Alder")[0]
+  expect table.game.sled("Comet").owner() == nearer.parents[0]
+  table.types("Alder", "will Comet Ada Bo Finn")
+
+  for seed in 0..10_000 {
+    var future = Table { game: table.game, turn: Turn(seed) }
+    future.everyone_plays(:seal)
+    ages = (future.age_of("Ada"), future.age_of("Bo"), future.age_of("Finn"))
+    if ages != (13, 14, 8) or future.age_of(nearer.name) > 12 { continue }
+
+    expect future.game.sled("Comet").keeper == :owner("Finn", "Alder")
+    return
+  }
+
+  panic("no seed gave those ages")
+}
+
+test "`race` with a sled enters it though it's the more worn, and `roll 4` throws four dice" {
+  var table = Table()
+  table.give_alder("Comet", in_place_of: table.new_sled("Alder"))
+  table.give_alder("Gale", in_place_of: table.heirloom("Alder"))
+  table.game.sled("Comet").knock(:left, 1905)
+  table.types("Alder", "race Comet")
+  expect table.has_news("Alder, aged 11, drags Comet up the hill.")
+
+  table.everyone_plays(:rest)
+  table.types("Alder", "roll 4")
+  report = table.turn.news.first_where(line => line.contains("Alder throws")) else panic("no throw")
+  expect report.split('+').count() == 4
+}
+
+test "`court` with no gift needs no coins, and moves none" {
+  var table = table_at_wills()
+  table.game.tree.add(Person { name: "Ada", family: "Birch", born: 1897 })
+  table.edit_cradle(3, cradle => cradle.parents = ["Ada"])
+  table.game.family("Alder").coins = 0
+  table.types("Alder", "court Ada")
+  table.everyone_plays(:seal)
+
+  // The others had 8 coins, and each family gets 2 for the new winter.
+  expect table.has_news("Alder proposes to Ada Birch, and throws")
+  expect table.game.families.map(family => Int(family.coins)) == [2, 10, 10]
 }
 
 // ## Whole games, played at random
