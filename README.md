@@ -64,6 +64,11 @@ minutes.
   sleds, race entry, dice, will or courtship, though it may be the last that the table was waiting
   for, and so set off a race or the weddings. That a connection holds only its own key is only
   tested.
+- **The move that you typed.** Once a line has been read as a move, the game is given that move
+  unchanged. If it's accepted, the job, race entry, dice, will or courtship has just the sleds,
+  part, people, number and gift that the move named, with heirs in their order. Reading the line is
+  only tested, and so are the sled and rider that a plain `race` picks, and that the race and the
+  proposal then go by what was chosen.
 - **Being away.** A command makes you away only if it's your own `leave`, or a `hurry` when you were
   warned about this same choice at least one minute and less than five minutes ago, and still
   haven't made it. Only an accepted `hurry` changes a warning, and then it names whoever is awaited
@@ -75,9 +80,8 @@ minutes.
   just the highest totals win. Working out a rider's limit, odds and total yards, and each sled's
   points, is only tested.
 
-The proofs say what a move does once the game has it, if it finishes. It's only tested that the line
-you type reaches the game as that move and nothing more, that a fair move is accepted, and that no
-command panics.
+The proofs say what a move does if it finishes. It's only tested that a fair move is accepted, and
+that no command panics.
 
 They also take the store's word for what it saves, and follow each game from its start. So the rules
 on where sleds are, and on their stories, are checked on every save too, which covers games that an
@@ -90,6 +94,10 @@ power cut. The tests play 120 whole games at random, half of them with families 
 move out of turn. After every move, a referee (src/referee.tests) checks each family's coins and
 ribbons, and each sled's keeper and parts, against books of their own. They also check the scores
 and the winner. test/play.py plays 24 games at once against the built server.
+
+Each form of each command is written out, with random names, and has to be read back as the same
+request. A short line of sample words has to be refused, or else read with nothing dropped or added.
+Ten more random games try `hurry` on each side of its two time limits.
 
 ## The code
 

@@ -114,6 +114,25 @@ spec fn Game.entry_of(self, family: Name) -> Racer? {
   }
 }
 
+// Says that the game has just the sled, people, dice and gift that the family's move named. What a
+// job does to the sleds that were already there is in `has_done_job`.
+spec fn Game.has_chosen(self, family: Name, move: Move) -> Bool {
+  match move {
+    :job(:build(name, child)) =>
+      @sleds.last() is some(sled) and sled.name == name and sled.keeper == :owner(child, family)
+    :job(_) => true
+    :enter(sled, rider) => @phase is :workshop(workshop)
+      and workshop.racers.last() is some(racer)
+      and racer.family == family
+      and (sled is none or sled == racer.sled)
+      and (rider is none or rider == racer.rider)
+    :roll(count) => @entry_of(family)?.dice == count
+    :will(sled, heirs) => @plans_of(family).wills.get(sled) == heirs
+    :court(courtship) => @plans_of(family).courtship == courtship
+    :rest | :seal => not @must_choose(family)
+  }
+}
+
 // Every other family has the same coins, ribbons, sleds and plans.
 spec fn leaves_rivals_alone(earlier: Game, later: Game, family: Name) -> Bool {
   later.families.size == earlier.families.size

@@ -101,6 +101,9 @@ fn Game.new_sled_name(self, edit turn: Turn) -> Name {
 
 // Returns the lines that only this family is told. A family that was away is back once it moves.
 pub fn Game.play(edit self, family: Name, move: Move, edit turn: Turn) -> List<Text> {
+  // The move is made as it was given, even if it's the last that the step was waiting for.
+  claim if succeeds { Game.make_move(_, family, move) returned _ }
+
   // Apart from being fetched from the attic, a sled changes hands only as its will is read.
   claim if succeeds and (old self).is_in_order() and move is not :job(:fetch(..)) {
     follows_wills(old self, self)
@@ -112,6 +115,16 @@ pub fn Game.play(edit self, family: Name, move: Move, edit turn: Turn) -> List<T
   }
 
   claim if succeeds and move is not :will(..) { keeps_wills(old self, self) }
+
+  // A will or a courtship never ends a step, and its only news is that an absent family is back.
+  claim if succeeds and move is :will(..) | :court(_) {
+    @step == old @step
+      and if (old self).family(family).is_away {
+        turn.news == (old turn).news + ["The {family} family is back."]
+      } else {
+        turn.news == (old turn).news
+      }
+  }
 
   // Nothing of a rival's changes until a step is settled.
   claim if succeeds and @step == old @step { leaves_rivals_alone(old self, self, family) }
@@ -135,6 +148,8 @@ pub fn Game.play(edit self, family: Name, move: Move, edit turn: Turn) -> List<T
 
 fn Game.make_move(edit self, family: Name, move: Move, edit turn: Turn) -> List<Text> {
   claim if succeeds { leaves_rivals_alone(old self, self, family) }
+
+  claim if succeeds { @has_chosen(family, move) }
 
   // Nobody enters a race for a rival, takes them out of one, or picks up their dice.
   claim if succeeds {

@@ -113,6 +113,10 @@ pub fn Room.run(
     any seat in old @seats { seat.family == family and seat.key_hash == ticket.key_hash }
   }
 
+  // The game is given the command's own move, once.
+  claim before Game.play(_, _, move) { command == :play(move) }
+  claim if succeeds and command is :play(_) { Game.play.calls.size == 1 }
+
   // Once a game has started, no command replaces it, harms its sleds or changes who plays whom.
   claim if old @game is some(earlier) {
     @game is some(later) and carries_on(earlier, later) and @seats == old @seats

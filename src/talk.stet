@@ -28,6 +28,11 @@ pub const options: listener.Options = listener.Options {
 const no_table = "You are no longer at a table."
 
 pub fn handle_connection(edit connection: listener.Connection) {
+  // The request that's answered is the one that the parser has just read.
+  claim before respond(request, _, _) {
+    last protocol.parse returned some(typed) and typed == request
+  }
+
   send_lines(edit connection, [help.welcome])
   var seat: Session? = none
   loop {
@@ -75,6 +80,9 @@ fn next_line(edit connection: listener.Connection, edit seat: Session?) -> List<
 }
 
 fn respond(request: Request, source: u64, edit seat: Session?) -> List<Text> {
+  // A room is given no command but the one that was asked for.
+  claim before rooms.Room.run(_, _, command) { request == :command(command) }
+
   match request {
     :help => [help.commands]
     :rules => [help.rules]
