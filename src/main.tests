@@ -1,6 +1,7 @@
 // These tests run the real main on a simulated network, disk and clock.
 import tasks
 import server/scenarios { day, move_clock, power_loss, send_sigterm, start, wait, write_bytes }
+import ./help
 
 with scenarios
 
@@ -142,6 +143,23 @@ test "each player is asked for their move, and told who is holding things up" {
     expect receive("birch") == ""
     expect send("birch", "look").ends_with("> roll 1, 2, 3 or 4.\n")
     expect send("birch", "families").contains("The Cedar family: 4 coins, 0 ribbons.")
+  })
+}
+
+test "each command that only reads shows the thing that it names" {
+  with_server(() => {
+    _ = start_game()
+    expect send("alder", "help") == "{help.commands}\n"
+    expect send("alder", "rules") == "{help.rules}\n"
+    expect send("alder", "look").starts_with("\nThe course in 1905:")
+    expect send("alder", "scores").starts_with("Family            Ribbons")
+
+    rows = send("alder", "families").lines().filter(line => line.contains(" left*"))
+    expect rows.size == 6
+    for row in rows {
+      sled = row.words().first() else panic("no sled")
+      expect send("alder", "story {sled}").contains("~~~ The story of {sled} ~~~")
+    }
   })
 }
 
