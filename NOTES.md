@@ -1,22 +1,10 @@
 # Notes
 
 ## Open questions about the spec
-- **Who is an "eligible" heir?** Here it's anyone who is still small enough to ride (12 or under)
-  when the will is read, in any family. A child may inherit several sleds.
-- **Which way does age break a tie?** Here the elder wins. Between two of the same age, it's the
-  one who was entered in the family tree first.
-- **Who is the "nearest" relative?** Here it's counted in steps between parent and child, through
-  a shared ancestor: a child is 1, a niece 3, a cousin's child 5. In-laws aren't relatives.
-- **What if there's no young relative?** Here the sled goes to the attic of its owner's family.
-- **Should a part score for races that it sat out?** Here it does. For 8 coins, a family can swap a
-  sled's four originals onto another sled, race on that one's parts, and swap them back for full
-  points. The alternative is to count each part's own races.
-- **Does a parent's sled from the attic pass "from parent to child"?** Here it doesn't, so fetching
-  the sled that each family starts with there scores 1 point and not 2.
-- **Should a game go on with one family present?** Here it does, so after a minute's warning that
-  family can play it to the end in moments. The alternative is to pause until a second is back.
-- **Should a move that's typed ahead count?** Here it does, so if the last to roll sends `roll 3`
-  twice, the second is their final choice for the next stretch. The alternative is to refuse it.
+- **Should a warning survive a later one to other families?** Here a table has one warning. If none
+  of the families that it named is awaited, `hurry` warns whoever is, and the first is forgotten. So
+  two families can stall by leaving and coming back in turn, each getting a new minute. The
+  alternative is to keep a warning for each family.
 
 ## Rules that must always hold
 1. My sled goes to the first eligible heir in my will. If there's none, it goes to the nearest
@@ -41,21 +29,34 @@ Beyond those:
   it's the owner, or else the eldest who fits.
 - Entering a race, resting, picking up dice and sealing are final. A will or a courtship can be
   changed until it's sealed.
+- A move that's typed ahead counts. If the last to roll sends `roll 3` twice, the second is their
+  final choice for the next stretch.
 - Rivals can tell that you've picked up your dice, but not how many until they're thrown.
 - The chance of a spill is shown to the nearest percent, but as 0% or 100% only when that's certain.
 - Riders who go equally far share a place and its ribbons. A rider whose sled breaks keeps the
   yards so far. Families that tie for the highest score share the win.
 - A part swaps only with the same part of another sled. It's original again if it's swapped back.
+- An original part scores even for races that it sat out. A family may swap a sled's originals onto
+  another sled, race on that one's parts, and swap them back for full points.
 - Three children are foretold for each family, and the owners of sleds are the first to be parents.
   A will may name any family's. A will still holds if its sled's owner marries into another family.
+- An eligible heir is anyone who is still small enough to ride (12 or under) when the will is read,
+  in any family. A child may inherit several sleds.
+- The nearest relative is counted in steps between parent and child, through a shared ancestor: a
+  child is 1, a niece 3, a cousin's child 5. In-laws aren't relatives.
+- Of two equally near relatives, the elder inherits. Between two of the same age, it's the one who
+  was entered in the family tree first.
+- With no eligible heir and no young relative, a sled goes to the attic of its owner's family.
 - A gift isn't paid if the proposal can't be made, as when the beloved has just married another.
 - A family with fewer than three children, or none who fits all three winters, fosters children of
   7, who are nobody's relatives. A family with no sled at all is given a new one.
 - A sled in an attic has no will and stays there until it's fetched. It still scores for its family.
-- Only an inheritance scores as passing from parent to child.
+- Only an inheritance scores as passing from parent to child. Fetching a parent's sled from the
+  attic scores 1 point, and not 2.
 - The last generation writes no wills: the game ends after the twelfth winter.
 - A family that's away races its least worn sled with two dice, spends nothing, and seals whatever
   it had written. Any move brings it back. If every family is away, the game stands still.
+- A game goes on with just one family present, which can then play it to the end in moments.
 - A `hurry` warning lapses five minutes after it was given, or when the table moves on. The next
   `hurry` then warns whoever is awaited, and plays for nobody. Time counts while the server is
   stopped. A refused `hurry`, talking, leaving, resuming and coming back don't restart a warning.
