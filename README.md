@@ -64,11 +64,11 @@ minutes.
   sleds, race entry, dice, will or courtship, though it may be the last that the table was waiting
   for, and so set off a race or the weddings. That a connection holds only its own key is only
   tested.
-- **The move that you typed.** Once a line has been read as a move, the game is given that move
-  unchanged. If it's accepted, the job, race entry, dice, will or courtship has just the sleds,
-  part, people, number and gift that the move named, with heirs in their order. Reading the line is
-  only tested, and so are the sled and rider that a plain `race` picks, and that the race and the
-  proposal then go by what was chosen.
+- **The move that you typed.** Once a line has been read as a move, no other is given to the game in
+  its place. If the game accepts it, the job or the choice is made with just the sleds, part,
+  people, dice and gift that it named, with heirs in their order. Reading the line is only tested,
+  and so are the sled and rider that `race` picks when you name none, and that the race and the
+  proposal later go by what you chose.
 - **Being away.** A command makes you away only if it's your own `leave`, or a `hurry` when you were
   warned about this same choice at least one minute and less than five minutes ago, and still
   haven't made it. Only an accepted `hurry` changes a warning, and then it names whoever is awaited
