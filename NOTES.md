@@ -1,10 +1,9 @@
 # Notes
 
 ## Open questions about the spec
-- **Should a warning survive a later one to other families?** Here a table has one warning. If none
-  of the families that it named is awaited, `hurry` warns whoever is, and the first is forgotten. So
-  two families can stall by leaving and coming back in turn, each getting a new minute. The
-  alternative is to keep a warning for each family.
+- **Should `autoplay` respect `court nobody`?** Here that's no courtship, just as if I'd typed
+  nothing, so the computer courts someone with up to 3 of my coins. To prevent that, I can `seal`
+  first. The alternative is to remember `court nobody` as a choice, and keep it.
 
 ## Rules that must always hold
 1. My sled goes to the first eligible heir in my will. If there's none, it goes to the nearest
@@ -13,12 +12,17 @@
 3. A part keeps its wear when it's moved between sleds.
 4. A sled remembers every owner. Nothing in its story is ever changed or dropped.
 5. Nobody else sees my will, or whom I'm courting, until the wills are read.
-6. Only I can play my family, spend its coins or touch its sleds.
+6. Only I can play my family, spend its coins or touch its sleds. The computer spends my coins, or
+   writes my will or courtship, only between my own `autoplay` and my coming back.
 7. A move that the server has answered is never lost, even if the server crashes.
 8. `hurry` makes me away only if I was warned about this same choice at least one minute and less
    than five minutes ago, and still haven't made it.
 9. The move that's played has exactly the sleds, part, people, dice and gift that I typed, with
    heirs in my order.
+10. The computer never peeks. Nothing that it chooses depends on a rival's unread will or courtship,
+    on a rival's unthrown dice, or on a throw still to come.
+11. The computer makes only moves that a person in its seat could make, and its own plans stay as
+    secret as a person's.
 
 ## Other rules that a player would notice
 The game's own rules, with their numbers, are what the `rules` command prints (src/help.stet).
@@ -54,12 +58,15 @@ Beyond those:
 - Only an inheritance scores as passing from parent to child. Fetching a parent's sled from the
   attic scores 1 point, and not 2.
 - The last generation writes no wills: the game ends after the twelfth winter.
-- A family that's away races its least worn sled with two dice, spends nothing, and seals whatever
-  it had written. Any move brings it back. If every family is away, the game stands still.
+- A family that's away without `autoplay` races its least worn sled with two dice, spends nothing,
+  and seals whatever it had written. Any move brings it back. If every person is away, the game
+  stands still.
 - A game goes on with just one family present, which can then play it to the end in moments.
 - A `hurry` warning lapses five minutes after it was given, or when the table moves on. The next
   `hurry` then warns whoever is awaited, and plays for nobody. Time counts while the server is
   stopped. A refused `hurry`, talking, leaving, resuming and coming back don't restart a warning.
+- A table keeps one warning. If none of the families that it named is awaited, `hurry` warns whoever
+  is, and the first is forgotten.
 - Hanging up doesn't make a family away. `leave` does, and before the game starts it frees the seat.
 - Anyone with a table's code can take a free seat. A lost `resume` line can't be replaced.
 - A table is removed after 30 days in which nobody moves or talks, or one day if it never started.
@@ -68,3 +75,25 @@ Beyond those:
   `look` and `rules`, aren't counted.
 - A line over 400 bytes ends the connection, and so do ten silent minutes without a seat.
 - Resuming shows the table's last 20 lines. A client more than 500 lines behind skips ahead.
+
+### The computer
+- Before the start, any seated player may `invite` a computer family wherever `join` could seat that
+  name, or `dismiss` one. It has no `resume` line. The table closes if its last person leaves.
+- Lists of who's at the table, and `families`, mark an invited family "(computer)". A person's
+  family isn't marked, even under `autoplay`.
+- `autoplay` makes me away, or keeps me so, and I stay to watch. It lasts through `leave`, `quit`
+  and restarts, until `back` or an accepted move of mine. A choice that I'd made final stands. It's
+  refused before the start, after the end, and when it's already on.
+- Nobody waits for the computer, and `hurry` never names a family that it plays. It moves once the
+  last awaited person has chosen, in seat order, at a person's prices and with the same news.
+- In the workshop it fetches each attic sled for its last listed rider. Of the sleds whose broken
+  parts it can afford to replace, it picks one that hasn't raced in this generation, then the least
+  total wear (a broken part counts 5), then the first listed. With none, it rests.
+- It replaces that sled's broken parts, and mends its most worn part while that has 2 wear or more
+  and a coin is left: left, right, front, back in a tie. It races the sled with the usual rider.
+- On the hill it throws the most dice whose chance of a spill is 20% or less, or else one.
+- It leaves each owned sled to its family's three children to come, in an order drawn afresh for
+  each sled. Under `autoplay` it keeps any will of mine that names an heir, and any courtship.
+- Of the parents-to-be whom it may court, it takes those whose families have the highest total in
+  `scores`, and draws one, each as likely as the next. The gift is all its coins, up to 3, even if
+  that's none. If it may court nobody, it doesn't.
