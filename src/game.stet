@@ -54,11 +54,15 @@ pub type Game {
 
 pub Game is store.Row
 
-pub fn Game.new(family_names: [Name], edit turn: Turn) -> Game {
+// `computers` are the families that have no person. They're away for the whole game.
+pub fn Game.new(family_names: [Name], computers: [Name], edit turn: Turn) -> Game {
   proved require names.are_distinct(family_names)
   claim result.is_in_order()
 
-  var game = Game { families: family_names.map(name => Family { name }) }
+  var game = Game {
+    families: family_names.map(name => Family { name, is_away: computers.has(name) }),
+  }
+
   for name in family_names { game.found_family(name, edit turn) }
 
   game.open_workshop(edit turn)

@@ -10,11 +10,11 @@ const three_families: List<Name> = ["Alder", "Birch", "Cedar"]
 // A game, with the dice that it's played with and all of its news so far.
 type Table { game: Game, turn: Turn }
 
-fn Table.new(seed: Int = 1, families: [Name] = three_families) -> Table {
+fn Table.new(seed: Int = 1, families: [Name] = three_families, computers: [Name] = []) -> Table {
   require Set.of(families).size == families.size  // A room refuses a name that's taken.
 
   var turn = Turn(seed)
-  game = Game(families, edit turn)
+  game = Game(families, computers, edit turn)
   Table { game, turn }
 }
 
@@ -288,7 +288,7 @@ test "a will and a courtship change nothing that a rival sees, until the wills a
   secretive.play("Alder", :seal)
 
   expect secretive.turn.news == plain.turn.news
-  expect views.all_families(secretive.game) == views.all_families(plain.game)
+  expect views.all_families(secretive.game, []) == views.all_families(plain.game, [])
   expect views.prompt(secretive.game, "Birch") == views.prompt(plain.game, "Birch")
   expect views.prompt(secretive.game, "Alder") != views.prompt(plain.game, "Alder")
 }

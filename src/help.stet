@@ -15,6 +15,8 @@ pub const commands = """
     new FAMILY            open a table
     join CODE FAMILY      sit at a friend's table
     resume CODE KEY       get your seat back
+    invite FAMILY         seat a computer family, so that you can even play alone
+    dismiss FAMILY        free a computer family's seat
     start                 begin, with three to five families
   In the workshop, where PART is left, right, front or back:
     mend SLED PART        take off one wear (1 coin)

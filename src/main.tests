@@ -455,3 +455,92 @@ test "a line may have 400 bytes, and a longer one ends only that connection" {
     expect send("again", keys[0].resume_line).contains("Welcome back, Alder family.")
   })
 }
+
+// ## Computer families
+
+test "an invited family counts toward the three, and takes a seat only where a person could" {
+  with_server(() => {
+    code = seat(["alder"])[0].code
+    expect send("alder", "invite birch")
+      == "The Birch family sits down. At the table: Alder, Birch (computer).\n"
+    expect send("alder", "look").starts_with("At table {code}: Alder, Birch (computer).\n")
+    expect send("alder", "start").starts_with("Sorry, it takes at least 3 families.")
+    expect send("alder", "invite Alder") == "Sorry, that table already has a family called Alder.\n"
+    expect send("alder", "dismiss Alder") == "Sorry, there's no computer family called Alder.\n"
+    expect send("alder", "dismiss Dahl") == "Sorry, there's no computer family called Dahl.\n"
+    expect send("friend", "join {code} Birch")
+      .ends_with("Sorry, that table already has a family called Birch.\n")
+    expect send("friend", "invite Cedar").starts_with("Sorry, you need a seat first.")
+
+    _ = send("alder", "invite Cedar")
+    expect send("alder", "start").contains("\n> race")
+    expect send("alder", "invite Dahl") == "Sorry, that table's game has already started.\n"
+    expect send("alder", "dismiss Birch") == "Sorry, the game has already started.\n"
+    expect send("alder", "families").lines().filter(line => line.starts_with("The ")) == [
+      "The Alder family: 4 coins, 0 ribbons.",
+      "The Birch family (computer): 4 coins, 0 ribbons.",
+      "The Cedar family (computer): 4 coins, 0 ribbons.",
+    ]
+  })
+}
+
+test "a dismissed family's seat is free, and the table closes when its last person leaves" {
+  with_server(() => {
+    code = seat(["alder"])[0].code
+    for family in ["Birch", "Cedar", "Dahl", "Elm"] { _ = send("alder", "invite {family}") }
+    expect send("elm", "join {code} Fir").ends_with("Sorry, that table is full.\n")
+    expect send("alder", "invite Fir") == "Sorry, that table is full.\n"
+
+    expect send("alder", "dismiss Elm") == "The Elm family leaves the table.\n"
+    expect send("elm", "join {code} Elm").starts_with("You are the Elm family.")
+    expect send("alder", "dismiss Elm").ends_with("Sorry, there's no computer family called Elm.\n")
+
+    _ = send("alder", "leave")
+    expect send("elm", "look")
+      .contains("At table {code}: Birch (computer), Cedar (computer), Dahl (computer), Elm.\n")
+    expect send("elm", "dismiss Dahl") == "The Dahl family leaves the table.\n"
+    _ = send("elm", "leave")
+    expect send("elm", "join {code} Elm") == "Sorry, there's no table with that code.\n"
+  })
+}
+
+test "when a friend and two invitations reach for the last seat at once, one gets it" {
+  with_server(() => {
+    code = seat(["alder", "birch", "cedar", "dahl"])[0].code
+    tries: List<(Text, Text)> = [
+      ("alder", "invite elm"),
+      ("birch", "invite fir"),
+      ("gran", "join {code} gran"),
+    ]
+    replies = simulate(only: [], () => tasks.map(tries, ((family, line)) => send(family, line)))
+
+    expect replies.count(reply => reply.contains("that table is full")) == 2
+    expect receive("dahl").count("sits down") == 1
+  })
+}
+
+// Alder opens a table, invites Birch and Cedar, and starts. Returns what the start brings.
+fn start_alone() -> Text {
+  _ = seat(["alder"])
+  for family in ["Birch", "Cedar"] { _ = send("alder", "invite {family}") }
+
+  send("alder", "start")
+}
+
+test "one person plays a whole game with two computer families, and never waits" {
+  with_server(() => {
+    var shown = start_alone()
+    while shown.lines().last() is some(question) and question.starts_with("> ") {
+      line = match question.words().get(1) {
+        some("race") => if shown.contains("BROKE") { "rest" } else { "race" }
+        some("roll") => "roll 3"
+        else => "seal"
+      }
+
+      shown = send("alder", line)
+      expect not shown.contains("Waiting for")
+    }
+
+    expect shown.contains("The last snow melts") and shown.ends_with("!\n")
+  })
+}

@@ -15,7 +15,15 @@ pub type SeatRequest =
   | resume(code: Text, key: Text)
 
 // What a seated player can change.
-pub type Command = say(message: Text) | leave | back | hurry | start | play(Move)
+pub type Command =
+  | say(message: Text)
+  | invite(family: Name)
+  | dismiss(family: Name)
+  | leave
+  | back
+  | hurry
+  | start
+  | play(Move)
 
 // What a seated player can ask to see.
 pub type Query = look | families | scores | story(sled: Name)
@@ -29,6 +37,8 @@ pub fn parse(line: [u8]) -> Request? {
     ["join", code, family] => :sit(:join(code.upper_ascii(), names.parse(family)))
     ["resume", code, key] => :sit(:resume(code.upper_ascii(), key))
     ["say", _, ..] => :command(:say(parse_message(text.trim()["say".size..].trim())))
+    ["invite", family] => :command(:invite(names.parse(family)))
+    ["dismiss", family] => :command(:dismiss(names.parse(family)))
     ["leave"] => :command(:leave)
     ["back"] => :command(:back)
     ["hurry"] => :command(:hurry)

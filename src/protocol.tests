@@ -45,6 +45,8 @@ fn lines_for(request: Request) -> List<Text> {
     :sit(:join(code, family)) => ["join {code} {family}"]
     :sit(:resume(code, key)) => ["resume {code} {key}"]
     :command(:say(message)) => ["say {message}"]
+    :command(:invite(family)) => ["invite {family}"]
+    :command(:dismiss(family)) => ["dismiss {family}"]
     :command(:leave) => ["leave"]
     :command(:back) => ["back"]
     :command(:hurry) => ["hurry"]
@@ -139,6 +141,8 @@ test "each form of each command is read as typed, whatever its capitals and spac
     :sit(:new_table(first)),
     :sit(:join(code, first)),
     :sit(:resume(code, key)),
+    :command(:invite(first)),
+    :command(:dismiss(first)),
     :command(:leave),
     :command(:back),
     :command(:hurry),

@@ -50,7 +50,10 @@ fn Warning.late_among(self, awaited: [Name]) -> List<Name> {
   awaited.filter(name => @families.has(name))
 }
 
-data Seat { family: Name, key_hash: [u8; 32] }
+// A computer family's seat has no key, so nobody can resume it or give a command for it.
+data Seat { family: Name, key_hash: [u8; 32]? }
+
+fn Seat.is_computer(self) -> Bool { @key_hash is none }
 
 pub type Room {
   seats: List<Seat> = [],
@@ -72,7 +75,17 @@ pub fn Room.is_abandoned(self, now: Moment) -> Bool {
   now - @last_used > if @game is none { unstarted_lifetime } else { game_lifetime }
 }
 
-pub fn Room.families(self) -> List<Name> { @seats.map(seat => seat.family) }
+pub fn Room.has_people(self) -> Bool { @seats.any(seat => not seat.is_computer()) }
+
+fn Room.families(self) -> List<Name> { @seats.map(seat => seat.family) }
+
+fn Room.computers(self) -> List<Name> {
+  @seats.filter(seat => seat.is_computer()).map(seat => seat.family)
+}
+
+fn Room.seating_text(self) -> Text {
+  @seats.map(seat => "{seat.family}{views.computer_mark(seat.is_computer())}").join(", ")
+}
 
 pub fn Room.family_with(self, ticket: Ticket) -> Name? {
   claim match result {
@@ -86,14 +99,23 @@ pub fn Room.family_with(self, ticket: Ticket) -> Name? {
 }
 
 pub fn Room.join(edit self, family: Name, ticket: Ticket, edit turn: Turn) {
+  @add_seat(family, ticket.key_hash, edit turn)
+}
+
+fn Room.add_seat(edit self, family: Name, key_hash: [u8; 32]?, edit turn: Turn) {
   if @game is not none { fail Refusal("that table's game has already started.") }
   if @seats.size >= max_families { fail Refusal("that table is full.") }
   if @families().has(family) {
     fail Refusal("that table already has a family called {family}.")
   }
 
-  @seats.push(Seat { family, key_hash: ticket.key_hash })
-  turn.announce("The {family} family sits down. At the table: {@families().join(", ")}.")
+  @seats.push(Seat { family, key_hash })
+  turn.announce("The {family} family sits down. At the table: {@seating_text()}.")
+}
+
+fn Room.free_seat(edit self, family: Name, edit turn: Turn) {
+  @seats.retain(seat => seat.family != family)
+  turn.announce("The {family} family leaves the table.")
 }
 
 // Runs a command for the family that holds this ticket, and returns what only they are told.
@@ -155,6 +177,8 @@ pub fn Room.run(
   family = @seated_family(ticket)
   match command {
     :say(message) => turn.announce("[{family}] {message}")
+    :invite(guest) => @add_seat(guest, none, edit turn)
+    :dismiss(guest) => @dismiss(guest, edit turn)
     :leave => @leave(family, edit turn)
     :back => return @come_back(family, edit turn)
     :hurry => @hurry(family, now, edit turn)
@@ -173,11 +197,16 @@ fn Room.seated_family(self, ticket: Ticket) -> Name {
   @family_with(ticket) else fail Refusal("you no longer have a seat.")
 }
 
+fn Room.dismiss(edit self, family: Name, edit turn: Turn) {
+  if @game is not none { fail Refusal("the game has already started.") }
+  if not @computers().has(family) { fail Refusal("there's no computer family called {family}.") }
+  @free_seat(family, edit turn)
+}
+
 // Once the game has started, the seat is kept, and its key still works.
 fn Room.leave(edit self, family: Name, edit turn: Turn) {
   if edit @game is some(game) { return game.set_away([family], true, edit turn) }
-  @seats.retain(seat => seat.family != family)
-  turn.announce("The {family} family leaves the table.")
+  @free_seat(family, edit turn)
 }
 
 fn Room.come_back(edit self, family: Name, edit turn: Turn) -> List<Text> {
@@ -214,7 +243,7 @@ fn Room.hurry(edit self, family: Name, now: Moment, edit turn: Turn) {
 fn Room.start(edit self, edit turn: Turn) {
   if @game is not none { fail Refusal("the game has already started.") }
   if @seats.size < min_families { fail Refusal("it takes at least {min_families} families.") }
-  @game = Game(@families(), edit turn)
+  @game = Game(@families(), @computers(), edit turn)
 }
 
 fn Room.play(edit self, family: Name, move: Move, edit turn: Turn) -> List<Text> {
@@ -235,12 +264,12 @@ pub fn Room.answer(self, ticket: Ticket, query: Query) -> List<Text> {
 
   family = @seated_family(ticket)
   game = @game else return [
-    "At table {ticket.code}: {@families().join(", ")}.",
+    "At table {ticket.code}: {@seating_text()}.",
     "When {min_families} to {max_families} families are seated, anyone can type `start`.",
   ]
   match query {
     :look => views.prompt(game, family)
-    :families => views.all_families(game)
+    :families => views.all_families(game, @computers())
     :scores => views.scores(game)
     :story(sled) => stories.tell(game.sleds[game.named_sled(sled)])
   }

@@ -2,7 +2,7 @@ import ./turn { Turn }
 
 test "a sled scores for the family that has it now, and its parts only once it has raced" {
   var turn = Turn(1)
-  var game = Game(["Alder", "Birch", "Cedar"], edit turn)
+  var game = Game(["Alder", "Birch", "Cedar"], [], edit turn)
   expect standings(game).map(score => score.total()) == [2, 2, 2]
 
   sled = game.sleds_of("Alder")[1].name

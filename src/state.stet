@@ -86,7 +86,7 @@ pub fn State.room(self, code: Str) -> Room {
 }
 
 fn State.save_room(edit self, code: Str, take room: Room, news: [Text], now: Moment) {
-  if room.families().is_empty() { return @remove_room(code) }
+  if not room.has_people() { return @remove_room(code) }
 
   for line in news {
     @news.insert((code, room.news_count), line)

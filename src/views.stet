@@ -106,11 +106,11 @@ fn succession_lines(game: Game, family: Name, cradles: [Cradle], plans: Plans) -
 }
 
 // A family's coins, children and sleds, all of which are public.
-fn household(game: Game, name: Name) -> List<Text> {
+fn household(game: Game, name: Name, is_computer: Bool = false) -> List<Text> {
   family = game.family(name)
   riders = game.riders_of(name).map(child => "{child.name} ({child.age(game.year)})")
   var lines: List<Text> = [
-    "The {name} family: {coins_text(family.coins)}, "
+    "The {name} family{computer_mark(is_computer)}: {coins_text(family.coins)}, "
       + "{family.ribbons.with_noun("ribbon", "ribbons")}.",
   ]
   if not riders.is_empty() { lines.push("  Riders: {riders.join(", ")}") }
@@ -138,8 +138,12 @@ fn wear_line(sled: Sled) -> Text {
     .join(" ")
 }
 
-pub fn all_families(game: Game) -> List<Text> {
-  game.families.flat_map(family => household(game, family.name))
+pub fn computer_mark(is_computer: Bool) -> Str {
+  if is_computer { " (computer)" } else { "" }
+}
+
+pub fn all_families(game: Game, computers: [Name]) -> List<Text> {
+  game.families.flat_map(family => household(game, family.name, computers.has(family.name)))
 }
 
 pub fn scores(game: Game) -> List<Text> {
