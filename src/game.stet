@@ -6,6 +6,7 @@
 part custody, lookalikes, racing, weddings, wills, workshop
 
 import server/store
+import ./computer
 import ./hills { DiceCount, Hill }
 import ./inheritance
 import ./names { Name }
@@ -29,7 +30,8 @@ pub data Family {
   coins: Size = starting_coins,
   ribbons: Int = 0,
   is_away: Bool = false,
-}
+  is_on_autoplay: Bool = false,  // The computer plays it.
+} where is_away or not is_on_autoplay
 
 pub type Phase = workshop(Workshop) | race(Race) | wills(Succession) | over
 
@@ -54,13 +56,15 @@ pub type Game {
 
 pub Game is store.Row
 
-// `computers` are the families that have no person. They're away for the whole game.
+// `computers` are the families that have no person. They're on autoplay for the whole game.
 pub fn Game.new(family_names: [Name], computers: [Name], edit turn: Turn) -> Game {
   proved require names.are_distinct(family_names)
   claim result.is_in_order()
 
   var game = Game {
-    families: family_names.map(name => Family { name, is_away: computers.has(name) }),
+    families: family_names.map(name => {
+      Family { name, is_away: computers.has(name), is_on_autoplay: computers.has(name) }
+    }),
   }
 
   for name in family_names { game.found_family(name, edit turn) }
@@ -216,20 +220,31 @@ fn Family.mark_away(edit self, is_away: Bool, edit turn: Turn) {
 }
 
 fn Game.play_for_absent(edit self, edit turn: Turn) {
-  // This spends nothing, and leaves every sled and every will as it is.
-  claim identical(self, Game { ..old self, phase: @phase })
+  // Without the computer, this spends nothing, and leaves every sled and every will as it is.
+  spec is_cautious = every family in old @families { not family.is_on_autoplay }
+  claim if is_cautious { identical(self, Game { ..old self, phase: @phase }) }
   claim (@phase is :wills(_)) == (old @phase is :wills(_))
     and (@phase is :over) == (old @phase is :over)
-  claim every sled in @sleds { @will_for(sled) == (old self).will_for(sled) }
+  claim if is_cautious {
+    every sled in @sleds { @will_for(sled) == (old self).will_for(sled) }
+  }
 
   for family in @family_names().filter(family => @must_choose(family)) {
-    _ = @make_move(family, @cautious_move(family), edit turn) catch refusal {
-      panic("a cautious move was refused: {refusal.reason}")
+    moves: List<Move> = if @family(family).is_on_autoplay {
+      computer.moves(self, family)
+    } else {
+      [@cautious_move(family)]
+    }
+
+    for move in moves {
+      _ = @make_move(family, move, edit turn) catch refusal {
+        panic("a move for an absent family was refused: {refusal.reason}")
+      }
     }
   }
 }
 
-// What's played for a family that's away.
+// What's played for a family that's away, unless it's on autoplay.
 fn Game.cautious_move(self, family: Name) -> Move {
   match @phase {
     :workshop(_) => if @soundest_sled(family) is none { :rest } else { :enter(none, none) }

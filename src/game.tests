@@ -476,6 +476,101 @@ test "`court` with no gift needs no coins, and moves none" {
   expect table.game.families.map(family => Int(family.coins)) == [2, 10, 10]
 }
 
+// ## The computer
+
+fn Table.wear(self, sled: Name) -> List<Int> { @game.sled(sled).parts.map(part => Int(part.wear)) }
+
+// The news of what a family did in the workshop.
+fn Table.deeds(self, family: Name) -> List<Text> {
+  @turn.news.filter(line => line.contains(" {family} family ") or line.contains(" {family}, aged"))
+}
+
+test "the computer waits for the last person, and then fetches and races in seat order" {
+  var table = Table(families: ["Birch", "Alder", "Dahl", "Cedar"], computers: ["Dahl", "Birch"])
+  (heirloom, sled) = (table.heirloom("Birch"), table.new_sled("Birch"))
+  children = table.game.riders_of("Birch").map(child => child.name)
+  expect table.game.awaited() == ["Alder", "Cedar"]
+  table.play("Cedar", :rest)
+  expect table.deeds("Birch").is_empty() and table.game.sled(heirloom).keeper == :attic("Birch")
+
+  table.types("Alder", "race")
+  expect table.deeds("Birch") == [
+    "The Birch family brings {heirloom} down from the attic for {children[2]}.",
+    "{children[0]} Birch, aged 11, drags {sled} up the hill.",
+  ]
+  expect table.game.family("Birch").coins == 4
+  expect table.game.phase is :race(race)
+    and race.racers.map(racer => racer.family) == ["Alder", "Birch", "Dahl"]
+    and race.racers.all(racer => racer.dice is none)
+}
+
+// Puts a sled with this wear, for the family's eldest, in place of one that it has.
+fn Table.plant(edit self, family: Name, name: Name, wear: [Int], in_place_of: Name) {
+  var sled = Sled(name, :owner(@game.youngsters_of(family)[0].name, family), 1905)
+  for slot in Slot.all {
+    for _ in 0..wear[Int(slot)] { sled.knock(slot, 1905) }
+  }
+
+  @game.sled(in_place_of) = sled
+}
+
+// The computer's Birch has Comet and then Gale, in the first workshop.
+fn birch_with(coins: Size, comet: [Int], gale: [Int]) -> Table {
+  var table = Table(computers: ["Birch"])
+  table.plant("Birch", "Comet", comet, in_place_of: table.heirloom("Birch"))
+  table.plant("Birch", "Gale", gale, in_place_of: table.new_sled("Birch"))
+  table.game.family("Birch").coins = coins
+  table
+}
+
+// Has the others enter the race, and returns the sled that Birch then enters.
+fn Table.birch_enters(edit self) -> Name? {
+  @everyone_plays(:enter(none, none))
+  :race(race) = @game.phase else panic("the race hasn't begun")
+  race.racer_of("Birch")?.sled
+}
+
+test "the computer repairs and races a sled that hasn't raced yet, if it can afford to" {
+  coins: Size = each(4, 1)
+  var table = birch_with(coins, comet: [0, 0, 1, 0], gale: [3, 5, 3, 2])
+  table.game.sled("Comet").record_race("Ada", 1, 1905)
+
+  if coins == 1 {
+    expect table.birch_enters() == "Comet" and table.game.family("Birch").coins == 1
+    expect table.wear("Comet") == [0, 0, 1, 0] and table.wear("Gale") == [3, 5, 3, 2]
+    return
+  }
+
+  expect table.birch_enters() == "Gale" and table.game.family("Birch").coins == 0
+  expect table.wear("Gale") == [2, 0, 2, 2]
+  expect table.deeds("Birch")[..3] == [
+    "The Birch family gives Gale a new right runner, and burns the old one.",
+    "The Birch family mends Gale's left runner, leaving 2 wear.",
+    "The Birch family mends Gale's front slat, leaving 2 wear.",
+  ]
+}
+
+test "with no sled that it can afford to repair, the computer rests and keeps its coin" {
+  var table = birch_with(1, comet: [0, 0, 1, 0], gale: [3, 5, 3, 2])
+  table.game.sled("Comet").pass_to(:attic("Cedar"), :put_away, 1905)
+
+  expect table.birch_enters() is none and table.game.family("Birch").coins == 1
+  expect table.deeds("Birch") == ["The Birch family stays by the stove this winter."]
+}
+
+test "the computer picks the least worn sled, counting a broken part as 5, and then the first" {
+  expect birch_with(9, comet: [1, 1, 1, 1], gale: [0, 0, 0, 3]).birch_enters() == "Gale"
+  expect birch_with(9, comet: [5, 0, 0, 0], gale: [1, 1, 1, 1]).birch_enters() == "Gale"
+  expect birch_with(2, comet: [5, 0, 0, 0], gale: [2, 1, 1, 1]).birch_enters() == "Comet"
+  expect birch_with(3, comet: [5, 5, 0, 0], gale: [4, 4, 4, 4]).birch_enters() == "Gale"
+}
+
+test "the computer mends no part below 1 wear, and keeps the rest of its coins" {
+  var table = birch_with(20, comet: [4, 1, 2, 0], gale: [4, 4, 4, 4])
+  expect table.birch_enters() == "Comet" and table.wear("Comet") == [1, 1, 1, 0]
+  expect table.game.family("Birch").coins == 16
+}
+
 // ## Whole games, played at random
 
 fn pick<T: Copy>(edit luck: random.Rng, choices: [T]) -> T {

@@ -75,9 +75,7 @@ fn why_unfit(sled: Sled) -> Text? {
 }
 
 fn Game.soundest_sled(self, family: Name) -> Sled? {
-  @sleds_of(family)
-    .filter(sled => why_unfit(sled) is none)
-    .min_by(sled => sled.parts.sum(part => part.wear))
+  @sleds_of(family).filter(sled => why_unfit(sled) is none).min_by(sled => sled.total_wear())
 }
 
 // The owner, or else the family's eldest child who still fits.

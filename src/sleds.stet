@@ -90,6 +90,8 @@ pub fn Sled.part(self, slot: Slot) -> Part { @parts[Int(slot)] }
 
 pub fn Sled.is_original(self, slot: Slot) -> Bool { @part(slot).original_of == @name }
 
+pub fn Sled.total_wear(self) -> Int { @parts.sum(part => part.wear) }
+
 pub fn Sled.broken_slots(self) -> List<Slot> { Slot.all.filter(slot => @part(slot).is_broken()) }
 
 pub fn Sled.owner(self) -> Name? {

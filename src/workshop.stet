@@ -9,7 +9,7 @@ pub type Job =
   | fetch(sled: Name, child: Name)
 
 // A job that can be repeated has a price, and that's what limits the length of a sled's story.
-fn Job.price(self) -> Size {
+pub fn Job.price(self) -> Size {
   match self {
     :mend(..) | :swap(..) => 1
     :replace(..) => 2

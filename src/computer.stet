@@ -1,0 +1,73 @@
+// How the computer plays a family. It can only read the game, and the moves that it returns are
+// made just as a person's are.
+import ./game { Game, generation_of, Job, Move, Race }
+import ./hills { DiceCount, Handling }
+import ./names { Name }
+import ./sleds { Sled, Slot }
+
+const wear_worth_mending = 2
+const max_spill_percent = 20
+
+// All of the family's moves in this step, in order. The last is its final choice.
+pub fn moves(game: Game, family: Name) -> List<Move> {
+  match game.phase {
+    :workshop(_) => workshop_moves(game, family)
+    :race(race) => [roll(game, family, race)]
+    :wills(_) => [:seal]
+    :over => panic("nobody has to choose once the game is over")
+  }
+}
+
+// ## In the workshop
+
+fn workshop_moves(game: Game, family: Name) -> List<Move> {
+  (own_sleds, coins) = (game.sleds_of(family), game.family(family).coins)
+  child = game.riders_of(family).last()?.name
+    else panic("each family has a child who fits for the whole generation")
+  fetches = own_sleds
+    .filter(sled => sled.keeper is :attic(_))
+    .map(sled => Move.job(:fetch(sled.name, child)))
+
+  chosen = own_sleds
+      .filter(sled => replacements(sled).sum(job => job.price()) <= coins)
+      .min_by(sled => (has_raced_in(sled, generation_of(game.year)), sled.total_wear()))
+    else return fetches + [:rest]
+  fetches + repairs(chosen, coins).map(job => Move.job(job)) + [:enter(chosen.name, none)]
+}
+
+fn has_raced_in(sled: Sled, generation: Int) -> Bool {
+  sled.story.any(memory => memory.event is :raced(..) and generation_of(memory.year) == generation)
+}
+
+fn replacements(sled: Sled) -> List<Job> {
+  sled.broken_slots().map(slot => Job.replace(sled.name, slot))
+}
+
+// Replaces what's broken, and then mends the most worn part for as long as that's worth a coin.
+fn repairs(sled: Sled, coins: Int) -> List<Job> {
+  var jobs = replacements(sled)
+  var wear = sled.parts.map(part => if part.is_broken() { 0 } else { Int(part.wear) })
+  loop {
+    slot = Slot.all.max_by(slot => wear[Int(slot)]) else panic("a sled has parts")
+    mend = Job.mend(sled.name, slot)
+    coins_left = coins - jobs.sum(job => job.price())
+    if wear[Int(slot)] < wear_worth_mending or coins_left < mend.price() { return jobs }
+    jobs.push(mend)
+    wear[Int(slot)] -= 1
+  }
+}
+
+// ## On the hill
+
+fn roll(game: Game, family: Name, race: Race) -> Move {
+  racer = race.racer_of(family) else panic("only a racer has to choose")
+  :roll(dice_for(game.handling(race, racer)))
+}
+
+fn dice_for(handling: Handling) -> DiceCount {
+  for count in reverse 2..=hills.max_dice {
+    if hills.spill_percent(handling, count) <= max_spill_percent { return count }
+  }
+
+  1
+}
