@@ -1,19 +1,21 @@
 // How the computer plays a family. It can only read the game, and the moves that it returns are
 // made just as a person's are.
-import ./game { Game, generation_of, Job, Move, Race }
+import random
+import ./game { Courtship, Cradle, Game, generation_of, Job, max_gift, Move, Race }
 import ./hills { DiceCount, Handling }
 import ./names { Name }
+import ./scoring
 import ./sleds { Sled, Slot }
 
 const wear_worth_mending = 2
 const max_spill_percent = 20
 
 // All of the family's moves in this step, in order. The last is its final choice.
-pub fn moves(game: Game, family: Name) -> List<Move> {
+pub fn moves(game: Game, family: Name, lots: random.Rng) -> List<Move> {
   match game.phase {
     :workshop(_) => workshop_moves(game, family)
     :race(race) => [roll(game, family, race)]
-    :wills(_) => [:seal]
+    :wills(succession) => planning_moves(game, family, succession.cradles, lots)
     :over => panic("nobody has to choose once the game is over")
   }
 }
@@ -70,4 +72,41 @@ fn dice_for(handling: Handling) -> DiceCount {
   }
 
   1
+}
+
+// ## At the wills
+
+fn planning_moves(game: Game, family: Name, cradles: [Cradle], lots: random.Rng) -> List<Move> {
+  var planned = List<Move>(), draws = copy lots
+  var heirs = cradles
+    .filter(cradle => game.tree.person(cradle.parents[0]).family == family)
+    .map(cradle => cradle.name)
+  for sled in game.sleds_of(family) {
+    if sled.owner() is none { continue }
+    draws.shuffle(edit heirs)
+    planned.push(:will(sled.name, heirs))
+  }
+
+  if draws.choice(best_courtships(game, family, cradles)) is some(courtship) {
+    planned.push(:court(courtship))
+  }
+
+  planned + [:seal]
+}
+
+// Has one for each parent-to-be, however many children they'll have.
+fn best_courtships(game: Game, family: Name, cradles: [Cradle]) -> List<Courtship> {
+  gift = min(game.family(family).coins, max_gift)
+  allowed = game.tree.everyone()
+    .map(person => Courtship { beloved: person.name, gift })
+    .filter(courtship => game.may_court(family, courtship, cradles))
+
+  scores = scoring.standings(game)
+  best = allowed.map(courtship => family_total(game, scores, courtship.beloved)).max()
+  allowed.filter(courtship => family_total(game, scores, courtship.beloved) == best)
+}
+
+fn family_total(game: Game, scores: [scoring.Score], person: Name) -> Int {
+  home = game.tree.person(person).family
+  scores.first_where(score => score.family == home)?.total() else panic("each family has a score")
 }

@@ -229,9 +229,10 @@ fn Game.play_for_absent(edit self, edit turn: Turn) {
     every sled in @sleds { @will_for(sled) == (old self).will_for(sled) }
   }
 
-  for family in @family_names().filter(family => @must_choose(family)) {
+  for seat, family in @family_names() {
+    if not @must_choose(family) { continue }
     moves: List<Move> = if @family(family).is_on_autoplay {
-      computer.moves(self, family)
+      computer.moves(self, family, turn.lots(seat))
     } else {
       [@cautious_move(family)]
     }

@@ -194,8 +194,8 @@ test "a sled is fetched or built for a child, who then rides it" {
 
 // ## Wills
 
-fn table_at_wills(seed: Int = 1) -> Table {
-  var table = Table(seed)
+fn table_at_wills(seed: Int = 1, computers: [Name] = []) -> Table {
+  var table = Table(seed, computers: computers)
   for _ in 0..3 { table.everyone_plays(:rest) }
 
   table
@@ -569,6 +569,105 @@ test "the computer mends no part below 1 wear, and keeps the rest of its coins" 
   var table = birch_with(20, comet: [4, 1, 2, 0], gale: [4, 4, 4, 4])
   expect table.birch_enters() == "Comet" and table.wear("Comet") == [1, 1, 1, 0]
   expect table.game.family("Birch").coins == 16
+}
+
+// Gives each family the ribbons that bring it to this total.
+fn Table.set_totals(edit self, totals: [Int]) {
+  for score in scoring.standings(@game) {
+    seat = @game.family_names().find(score.family) else panic("it has a seat")
+    @game.family(score.family).ribbons += totals[seat] - score.total()
+  }
+}
+
+fn Table.parents(self, family: Name) -> Set<Name> {
+  Set.of(@cradles(family).map(cradle => cradle.parents[0]))
+}
+
+// Has everyone seal in a copy of the table, with this seed. Returns the plans that are then made
+// for a family that's away.
+fn Table.plans_made(self, family: Name, seed: Int) -> Plans {
+  var game = copy @game, turn = Turn(seed)
+  for person in game.awaited() { _ = game.seal(person, edit turn) }
+  game.play_for_absent(edit turn)
+  :wills(succession) = game.phase else panic("it isn't time for wills")
+  succession.plans_of(family)
+}
+
+fn beloved_in(plans: Plans) -> Name { plans.courtship?.beloved else panic("nobody is courted") }
+
+// Alder is at 30, the computer's Birch at 35 with 5 coins, and Cedar at 22.
+fn birch_ahead_at_wills(seed: Int) -> Table {
+  var table = table_at_wills(seed, computers: ["Birch"])
+  table.set_totals([30, 35, 22])
+  table.game.family("Birch").coins = 5
+  table
+}
+
+test "the computer courts the best of its rivals with 3 coins, whatever they've planned" (
+  seed: Int,
+) {
+  var table = birch_ahead_at_wills(seed)
+  plans = table.plans_made("Birch", seed)
+  expect table.parents("Alder").has(beloved_in(plans)) and plans.courtship?.gift == 3
+
+  table.play("Alder", :will(table.new_sled("Alder"), [table.cradles("Alder")[each(0..3)].name]))
+  table.play("Alder", court(table.cradles(each("Birch", "Cedar"))[0].parents[0], 2))
+  expect table.plans_made("Birch", seed) == plans
+
+  table.turn = Turn(seed)
+  table.everyone_plays(:seal)
+  for sled, heirs in plans.wills { expect table.has_news(will_text(sled, heirs)) }
+  expect table.has_news("Birch proposes to {beloved_in(plans)} Alder with 3 coins")
+    or table.has_news("The Birch family calls on {beloved_in(plans)},")
+}
+
+test "over many games, the computer draws each parent-to-be alike, and each order of heirs" {
+  table = birch_ahead_at_wills(each(0..4))
+  children = table.cradles("Birch").map(cradle => cradle.name)
+  (first, second) = (table.heirloom("Birch"), table.new_sled("Birch"))
+  var courted = Map<Name, Int>(), orders = Set<(List<Name>, List<Name>)>()
+  for seed in 0..600 {
+    plans = table.plans_made("Birch", seed)
+    expect plans.wills.size == 2
+      and plans.wills.all((_, heirs) => heirs.sorted() == children.sorted())
+    courted.increment(beloved_in(plans))
+    orders.add((plans.wills[first], plans.wills[second]))
+  }
+
+  // Each sled's order is drawn afresh, so every pair of the six orders comes up.
+  expect orders.size == 36 and Set.of(courted.keys()) == table.parents("Alder")
+  expect courted.all((_, times) => (times - 600 / courted.size).abs() < 50)
+}
+
+test "the computer draws from all the rivals who tie, and gives what coins it has" {
+  var table = table_at_wills(computers: ["Birch"])
+  table.set_totals([30, 12, 30])
+  coins: Size = each(0, 2)
+  table.game.family("Birch").coins = coins
+
+  drawn = List.filled_by(100, seed => table.plans_made("Birch", seed))
+  expect Set.of(drawn.map(beloved_in)) == table.parents("Alder").union(table.parents("Cedar"))
+  expect drawn.all(plans => plans.courtship?.gift == coins)
+}
+
+// Makes the family's children to come those of a sibling of Birch's parents-to-be.
+fn Table.make_kin_of_birch(edit self, family: Name, sibling: Name) {
+  parents = @game.youngsters_of("Birch")[0].parents
+  @game.tree.add(Person { name: sibling, family, born: 1897, parents })
+  seat = @game.family_names().find(family) else panic("it has a seat")
+  for at in 0..3 {
+    @edit_cradle(3 * seat + at, cradle => cradle.parents = [sibling])
+  }
+}
+
+test "the computer passes over a leader who is too close a relative, and may court nobody" {
+  var table = birch_ahead_at_wills(1)
+  table.make_kin_of_birch("Alder", "Zoe")
+  expect table.parents("Cedar").has(beloved_in(table.plans_made("Birch", 1)))
+
+  table.make_kin_of_birch("Cedar", "Zack")
+  plans = table.plans_made("Birch", 1)
+  expect plans.courtship is none and plans.wills.size == 2 and plans.is_sealed
 }
 
 // ## Whole games, played at random

@@ -36,6 +36,11 @@ fn Game.check_courtship(self, family: Name, courtship: Courtship, cradles: [Crad
   if courtship.gift > coins { fail Refusal("you have only {coins_text(coins)}.") }
 }
 
+pub fn Game.may_court(self, family: Name, courtship: Courtship, cradles: [Cradle]) -> Bool {
+  @check_courtship(family, courtship, cradles) catch _ { return false }
+  true
+}
+
 pub fn courtship_text(courtship: Courtship?) -> Text {
   wish = courtship else return "You are courting nobody."
   gift = if wish.gift == 0 { "no gift" } else { "a gift of {coins_text(wish.gift)}" }
