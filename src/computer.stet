@@ -1,7 +1,7 @@
 // How the computer plays a family. It can only read the game, and the moves that it returns are
 // made just as a person's are.
 import random
-import ./game { Courtship, Cradle, Game, generation_of, Job, max_gift, Move, Race }
+import ./game { Courtship, Cradle, Game, generation_of, Job, max_gift, Move, Plans, Race }
 import ./hills { DiceCount, Handling }
 import ./names { Name }
 import ./scoring
@@ -15,7 +15,8 @@ pub fn moves(game: Game, family: Name, lots: random.Rng) -> List<Move> {
   match game.phase {
     :workshop(_) => workshop_moves(game, family)
     :race(race) => [roll(game, family, race)]
-    :wills(succession) => planning_moves(game, family, succession.cradles, lots)
+    :wills(succession) =>
+      planning_moves(game, family, succession.cradles, succession.plans_of(family), lots)
     :over => panic("nobody has to choose once the game is over")
   }
 }
@@ -76,18 +77,26 @@ fn dice_for(handling: Handling) -> DiceCount {
 
 // ## At the wills
 
-fn planning_moves(game: Game, family: Name, cradles: [Cradle], lots: random.Rng) -> List<Move> {
+// `own` is what the family's person had planned before `autoplay`.
+fn planning_moves(
+  game: Game,
+  family: Name,
+  cradles: [Cradle],
+  own: Plans,
+  lots: random.Rng,
+) -> List<Move> {
   var planned = List<Move>(), draws = copy lots
   var heirs = cradles
     .filter(cradle => game.tree.person(cradle.parents[0]).family == family)
     .map(cradle => cradle.name)
   for sled in game.sleds_of(family) {
-    if sled.owner() is none { continue }
+    if sled.owner() is none or not own.will_for(sled).is_empty() { continue }
     draws.shuffle(edit heirs)
     planned.push(:will(sled.name, heirs))
   }
 
-  if draws.choice(best_courtships(game, family, cradles)) is some(courtship) {
+  if own.courtship is none
+      and draws.choice(best_courtships(game, family, cradles)) is some(courtship) {
     planned.push(:court(courtship))
   }
 

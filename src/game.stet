@@ -203,9 +203,27 @@ pub fn Game.set_away(edit self, families: [Name], is_away: Bool, edit turn: Turn
   @advance(edit turn)
 }
 
+// Makes the family away, and has the computer play it until it's back.
+pub fn Game.start_autoplay(edit self, family: Name, edit turn: Turn) {
+  if @phase is :over { fail Refusal("the game is over.") }
+  @family(family).hand_to_computer(edit turn)
+  @advance(edit turn)
+}
+
+fn Family.hand_to_computer(edit self, edit turn: Turn) {
+  if @is_on_autoplay { fail Refusal("the computer is already playing for you.") }
+  self = Family { ..self, is_away: true, is_on_autoplay: true }
+  turn.announce("The computer plays for the {@name} family.")
+}
+
 fn mark_all_away(edit families: [Family], named: [Name], is_away: Bool, edit turn: Turn) {
   claim every at, was in old families {
-    families[at] == if named.has(was.name) { Family { ..was, is_away } } else { was }
+    families[at]
+      == if named.has(was.name) {
+        Family { ..was, is_away, is_on_autoplay: is_away and was.is_on_autoplay }
+      } else {
+        was
+      }
   }
 
   for edit family in families {
@@ -215,7 +233,7 @@ fn mark_all_away(edit families: [Family], named: [Name], is_away: Bool, edit tur
 
 fn Family.mark_away(edit self, is_away: Bool, edit turn: Turn) {
   if @is_away == is_away { return }
-  @is_away = is_away
+  self = Family { ..self, is_away, is_on_autoplay: false }
   turn.announce("The {@name} family is {if is_away { "away" } else { "back" }}.")
 }
 

@@ -670,6 +670,64 @@ test "the computer passes over a leader who is too close a relative, and may cou
   expect plans.courtship is none and plans.wills.size == 2 and plans.is_sealed
 }
 
+// ## Autoplay
+
+fn Table.autoplay(edit self, family: Name) { @game.start_autoplay(family, edit @turn) }
+
+// Cedar has Comet and Gale, and 2 coins, at the first wills. One of Alder's children will be Ada.
+fn cedar_at_wills() -> Table {
+  var table = table_at_wills()
+  table.plant("Cedar", "Comet", [0, 0, 0, 0], in_place_of: table.heirloom("Cedar"))
+  table.plant("Cedar", "Gale", [0, 0, 0, 0], in_place_of: table.new_sled("Cedar"))
+  table.edit_cradle(0, cradle => cradle.name = "Ada")
+  table.game.family("Cedar").coins = 2
+  table
+}
+
+test "autoplay keeps a will that names an heir, and fills in the rest" {
+  var table = cedar_at_wills()
+  table.types("Cedar", "will Comet Ada")
+  for line in each("", "will Gale", "court nobody").lines() { table.types("Cedar", line) }
+  table.autoplay("Cedar")
+
+  plans = table.plans_made("Cedar", 1)
+  expect plans.wills["Comet"] == ["Ada"] and plans.courtship?.gift == 2
+  expect plans.wills["Gale"].sorted() == table.cradles("Cedar").map(it => it.name).sorted()
+}
+
+test "autoplay keeps a courtship, and adds nothing to plans that are sealed" {
+  var table = cedar_at_wills()
+  table.set_totals([30, 12, 12])
+  courtship = Courtship { beloved: table.cradles("Birch")[0].parents[0], gift: 0 }
+  table.play("Cedar", :court(courtship))
+  is_sealed = each(true, false)
+  if is_sealed { table.play("Cedar", :seal) }
+  table.autoplay("Cedar")
+
+  plans = table.plans_made("Cedar", 1)
+  expect plans.courtship == courtship and plans.wills.size == if is_sealed { 0 } else { 2 }
+}
+
+test "the plans of a rival on autoplay don't change the lots of a later seat" (seed: Int) {
+  var blank = birch_ahead_at_wills(seed), planned = copy blank
+  planned.play("Alder", :will(planned.new_sled("Alder"), [planned.cradles("Alder")[0].name]))
+  planned.play("Alder", court(planned.cradles("Cedar")[0].parents[0], 1))
+  blank.autoplay("Alder")
+  planned.autoplay("Alder")
+  expect planned.plans_made("Birch", seed) == blank.plans_made("Birch", seed)
+}
+
+test "the computer's plans don't change with the dice that are still to be thrown" (seed: Int) {
+  var table = birch_ahead_at_wills(seed)
+  plans = table.plans_made("Birch", seed)
+  table.turn = Turn(seed)
+  table.turn.dice = random.stream(seed, 99)
+  table.everyone_plays(:seal)
+
+  for sled, heirs in plans.wills { expect table.has_news(will_text(sled, heirs)) }
+  expect table.has_news("Birch proposes to {beloved_in(plans)} ")
+}
+
 // ## Whole games, played at random
 
 fn pick<T: Copy>(edit luck: random.Rng, choices: [T]) -> T {

@@ -40,7 +40,8 @@ pub const commands = """
     say MESSAGE           talk to the table
     hurry                 warn slow players, and a minute later go on without them
     leave                 leave the table, and let the game go on without you
-    back                  play again, after being away
+    autoplay              let the computer play your family, while you watch
+    back                  play again, after being away or on autoplay
     rules                 read the rules
     help                  read this list
     quit                  hang up, and keep your seat

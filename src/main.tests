@@ -544,3 +544,103 @@ test "one person plays a whole game with two computer families, and never waits"
     expect shown.contains("The last snow melts") and shown.ends_with("!\n")
   })
 }
+
+// ## Autoplay
+
+test "autoplay plays nothing while every person is away, and is only for a game in progress" {
+  with_server(() => {
+    _ = seat(["dahl"])
+    expect send("dahl", "autoplay") == "Sorry, the game hasn't started.\n"
+
+    workshop = start_alone()
+    expect send("alder", "autoplay") == "The computer plays for the Alder family.\n"
+    expect send("alder", "autoplay") == "Sorry, the computer is already playing for you.\n"
+    expect send("alder", "look").ends_with("the computer plays for you. Type `back`.\n")
+    expect send("alder", "back").ends_with("The Alder family is back.\n")
+    shown = send("alder", "look")
+    expect workshop.ends_with(shown) and shown.contains("The Alder family: 4 coins")
+
+    for _ in 0..4 {
+      for line in ["rest", "rest", "rest", "seal"] { _ = send("alder", line) }
+    }
+
+    expect send("alder", "autoplay") == "Sorry, the game is over.\n"
+  })
+}
+
+test "a family on autoplay watches and isn't hurried, until a move of its own is accepted" {
+  with_server(() => {
+    keys = start_game()
+    _ = send("cedar", "leave")
+    _ = send("cedar", keys[2].resume_line)
+    expect send("cedar", "autoplay") == "The computer plays for the Cedar family.\n"
+    expect send("cedar", "roll 1") == "Sorry, no race is being run.\n"
+    _ = send("cedar", "leave")
+    _ = send("cedar", keys[2].resume_line)
+
+    _ = send("alder", "race")
+    expect send("alder", "hurry").starts_with("Hurry up, Birch! ")
+    _ = send("birch", "race")
+    expect receive("cedar").contains("The Cedar family brings ")
+
+    expect send("cedar", "roll 1").contains("The Cedar family is back.\n")
+    _ = send("cedar", "leave")
+    expect send("cedar", keys[2].resume_line).ends_with("nobody waits for you. Type `back`.\n")
+  })
+}
+
+test "when the last two type `autoplay` and `race` at once, the computer moves once" {
+  with_server(() => {
+    _ = start_game()
+    _ = send("alder", "race")
+    tries: List<(Text, Text)> = [("birch", "race"), ("cedar", "autoplay")]
+    _ = simulate(only: [], () => tasks.map(tries, ((family, line)) => send(family, line)))
+
+    news = receive("alder")
+    expect news.count("The Cedar family brings ") == 1 and news.count(" up the hill.") == 2
+    expect news.ends_with("> roll 1, 2, 3 or 4.\n")
+  })
+}
+
+test "autoplay lasts through `quit` and a restart, keeps my will, and ends with `back`" {
+  with_server(() => {
+    keys = start_game()
+    for _ in 0..2 { _ = trio_sends("rest") }
+
+    // This leaves Cedar with a second sled in use, and 2 coins.
+    riders = send("cedar", "look").lines().first_where(line => line.starts_with("  Riders: "))
+    _ = send("cedar", "build Zephyr {riders?.words().get(1) else panic("no rider")}")
+    _ = trio_sends("rest")
+    shown = send("cedar", "look")
+    (sled, _) = sled_and_heir_in(shown)
+    (ada, children) = (children_to_come(shown, "Alder")[0], children_to_come(shown, "Cedar"))
+
+    for line in ["will {sled} {ada}", "autoplay", "quit"] { _ = send("cedar", line) }
+    expect receive(each("alder", "birch")) == "The computer plays for the Cedar family.\n"
+    power_loss()
+    start([])
+
+    for at in 0..2 { _ = send("{trio[at]} again", keys[at].resume_line) }
+    _ = send("alder again", "seal")
+    news = send("birch again", "seal")
+    expect news.contains("Cedar: \"{sled} is left to {ada}.\"")
+    will = news.cut_text("\"Zephyr is left to ").1 else panic("no will")
+    expect will.cut('.').0.split_text(", or else ").map(heir => "{heir}").sorted()
+      == children.sorted()
+    expect news.lines().any(line => line.contains(" Cedar proposes ") and line.contains("2 coins"))
+
+    _ = send("cedar again", keys[2].resume_line)
+    for line in ["back", "leave"] { _ = send("cedar again", line) }
+    _ = send("alder again", "race")
+    expect not send("birch again", "race").contains("The Cedar family brings")
+    expect send("birch again", "families").contains("The Cedar family: 2 coins")
+  })
+}
+
+// Reads rows such as "Ada Alder will have Finn and Bo, and owns Comet".
+fn children_to_come(shown: Str, family: Str) -> List<Text> {
+  shown.lines()
+    .filter(line => line.words().get(1) == family and line.contains(" will have "))
+    .filter_map(line => line.cut(',').0.cut_text(" will have ").1)
+    .flat_map(names => names.split_text(" and ").map(name => "{name}"))
+}

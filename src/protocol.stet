@@ -20,6 +20,7 @@ pub type Command =
   | invite(family: Name)
   | dismiss(family: Name)
   | leave
+  | autoplay
   | back
   | hurry
   | start
@@ -40,6 +41,7 @@ pub fn parse(line: [u8]) -> Request? {
     ["invite", family] => :command(:invite(names.parse(family)))
     ["dismiss", family] => :command(:dismiss(names.parse(family)))
     ["leave"] => :command(:leave)
+    ["autoplay"] => :command(:autoplay)
     ["back"] => :command(:back)
     ["hurry"] => :command(:hurry)
     ["start"] => :command(:start)

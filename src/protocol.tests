@@ -48,6 +48,7 @@ fn lines_for(request: Request) -> List<Text> {
     :command(:invite(family)) => ["invite {family}"]
     :command(:dismiss(family)) => ["dismiss {family}"]
     :command(:leave) => ["leave"]
+    :command(:autoplay) => ["autoplay"]
     :command(:back) => ["back"]
     :command(:hurry) => ["hurry"]
     :command(:start) => ["start"]
@@ -144,6 +145,7 @@ test "each form of each command is read as typed, whatever its capitals and spac
     :command(:invite(first)),
     :command(:dismiss(first)),
     :command(:leave),
+    :command(:autoplay),
     :command(:back),
     :command(:hurry),
     :command(:start),

@@ -147,7 +147,8 @@ pub fn Room.run(
   }
 
   // `hurry` makes a family away only if it was warned of this same choice, at least one minute and
-  // less than five minutes ago, and still hasn't made it. Otherwise only its own `leave` does.
+  // less than five minutes ago, and still hasn't made it. Otherwise only its own `leave` or
+  // `autoplay` does.
   claim if succeeds and old @game is some(earlier) and @game is some(later) {
     every at, was in earlier.families {
       if later.families[at].is_away and not was.is_away {
@@ -158,7 +159,7 @@ pub fn Room.run(
             and 1m <= now - warning.given < 5m
             and earlier.must_choose(was.name)
         } else {
-          command is :leave and (old self).family_with(ticket) == was.name
+          command is :leave | :autoplay and (old self).family_with(ticket) == was.name
         }
       }
     }
@@ -180,6 +181,7 @@ pub fn Room.run(
     :invite(guest) => @add_seat(guest, none, edit turn)
     :dismiss(guest) => @dismiss(guest, edit turn)
     :leave => @leave(family, edit turn)
+    :autoplay => @started_game().start_autoplay(family, edit turn)
     :back => return @come_back(family, edit turn)
     :hurry => @hurry(family, now, edit turn)
     :start => @start(edit turn)

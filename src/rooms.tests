@@ -55,7 +55,7 @@ fn expect_fair_hurry(edit room: Room, family: Name, now: Moment, edit heard: Hea
 }
 
 fn random_command(game: Game, edit luck: random.Rng) -> Command {
-  match luck.below(13) {
+  match luck.below(14) {
     0 => :say("Hello?")
     1 => :leave
     2 | 3 => :back
@@ -66,6 +66,7 @@ fn random_command(game: Game, edit luck: random.Rng) -> Command {
       :wills(_) | :over => :seal
     })
     7 => :play(:rest)
+    8 => :autoplay
     else => :hurry
   }
 }

@@ -78,7 +78,7 @@ pub fn commands_keep_secrets(
       :hurry => if first.warning is some(warning) {
         set_away_in_both(ours, theirs, viewer, warning.late_among(ours.awaited()), true, turn)
       }
-      :say(_) | :invite(_) | :dismiss(_) | :start => {}
+      :say(_) | :invite(_) | :dismiss(_) | :autoplay | :start => {}
     }
   }
 

@@ -21,6 +21,10 @@ pub fn prompt(game: Game, family: Name) -> List<Text> {
 }
 
 fn next_action(game: Game, family: Name) -> Text {
+  if game.family(family).is_on_autoplay {
+    return "You're away, and the computer plays for you. Type `back`."
+  }
+
   if game.family(family).is_away { return "You're away, so nobody waits for you. Type `back`." }
   if game.must_choose(family) { question(game) } else { waiting_line(game) }
 }
