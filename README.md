@@ -1,9 +1,9 @@
 # The Family Sled
 
-A dice game for three to five players, served over TCP. Each guides a family through four
-generations of winter races, and mends, swaps and bequeaths sleds that remember every owner. Wills
-are secret, and a rival who guesses your heir can marry the sled away. The game ends with the life
-story of every sled.
+A dice game for three to five families, served over TCP. The computer can play all but one of them.
+Each player guides a family through four generations of winter races, and mends, swaps and bequeaths
+sleds that remember every owner. Wills are secret, and a rival who guesses your heir can marry the
+sled away. The game ends with the life story of every sled.
 
 ## Running it
 
@@ -20,6 +20,10 @@ One player types `new Alder`, and is given a table's code. The others type `join
 so on, and then anyone types `start`. Each player is also given a secret `resume` line, which gets
 their seat back on a new connection. `rules` explains the whole game, and `help` lists the commands.
 
+To play alone, or with one friend, type `invite Birch` before the start to seat a computer family.
+`dismiss Birch` frees its seat again. Nobody waits for the computer, which moves once the last
+person has chosen. NOTES.md says how it plays.
+
 Everyone chooses at the same time. A line that starts with `>` asks for your choice:
 
 | When | Type, for example | To |
@@ -34,7 +38,8 @@ Everyone chooses at the same time. A line that starts with `>` asks for your cho
 Races win ribbons. A sled scores for its owners. It also scores for the original parts that it ends
 with, once for each generation in which it raced. If someone stops answering, `hurry` warns them. A
 minute later, another `hurry` lets the game go on without them. The warning lapses after five
-minutes.
+minutes. To have the computer play your family while you watch or step out, type `autoplay`. That
+lasts until you type `back` or make a move.
 
 ## What's proved
 
@@ -107,6 +112,7 @@ Everything is in src/. The game's rules never wait, and are given their dice.
 |-|-|
 | sleds, people, inheritance, hills | one sled, the family tree, who inherits, and one throw |
 | game, with its parts workshop, racing, wills and weddings | a game's state, and each move |
+| computer | the moves that the computer chooses |
 | custody and lookalikes (parts of game), and secrecy (a part of rooms) | the terms that claims use, and the proofs of secrecy |
 | scoring, stories, views, help | points, and what players read |
 | rooms, state, audit | seats, the saved tables, and the rules on every save |

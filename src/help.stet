@@ -45,6 +45,7 @@ pub const commands = """
     rules                 read the rules
     help                  read this list
     quit                  hang up, and keep your seat
+  A `hurry` warning lapses after five minutes.
   """
 
 // Returns the line about a command, if there's one of that name.
@@ -85,4 +86,8 @@ pub const rules = """
   SCORING  Each sled that you have at the end scores 1 for every owner it's had,
   and 1 more each time it passed from parent to child. Each of its original,
   unbroken parts scores 1 for every generation in which the sled raced.
+
+  THE COMPUTER  A game takes three to five families. If you're alone, or short of
+  players, `invite FAMILY` seats one that the computer plays. It follows the same
+  rules, moves after the last person has chosen, and never sees your secrets.
   """

@@ -124,7 +124,8 @@ fn sled_and_heir_in(shown: Str) -> (Text, Text) {
 test "a game needs three families, and takes no more once it has started" {
   with_server(() => {
     code = seat(["alder", "birch"])[0].code
-    expect send("alder", "start") == "Sorry, it takes at least 3 families.\n"
+    expect send("alder", "start")
+      == "Sorry, it takes at least 3 families. `invite FAMILY` seats one that the computer plays.\n"
     expect send("alder", "race") == "Sorry, the game hasn't started.\n"
     _ = send("cedar", "join {code} cedar")
     expect send("birch", "start").contains("=== Winter of 1905")
@@ -516,6 +517,18 @@ test "when a friend and two invitations reach for the last seat at once, one get
 
     expect replies.count(reply => reply.contains("that table is full")) == 2
     expect receive("dahl").count("sits down") == 1
+  })
+}
+
+test "a lone player is told about `invite`, and `help` has the other new words" {
+  with_server(() => {
+    for line in ["new alder", "start", "rules", "help"] {
+      expect send("alder", line).contains("invite FAMILY")
+    }
+
+    commands = send("alder", "help")
+    expect commands.contains("  dismiss FAMILY ") and commands.contains("  autoplay ")
+    expect commands.contains("A `hurry` warning lapses after five minutes.")
   })
 }
 

@@ -244,7 +244,12 @@ fn Room.hurry(edit self, family: Name, now: Moment, edit turn: Turn) {
 
 fn Room.start(edit self, edit turn: Turn) {
   if @game is not none { fail Refusal("the game has already started.") }
-  if @seats.size < min_families { fail Refusal("it takes at least {min_families} families.") }
+  if @seats.size < min_families {
+    fail Refusal(
+      "it takes at least {min_families} families. `invite FAMILY` seats one that the computer plays."
+    )
+  }
+
   @game = Game(@families(), @computers(), edit turn)
 }
 

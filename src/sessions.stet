@@ -42,15 +42,17 @@ fn take_new_seat(wanted_code: Text?, family: Name) -> (Session, List<Text>) {
   })
 
   code = session.ticket.code
-  (
-    session,
-    [
-      "You are the {family} family. Friends can sit with you by typing: join {code} FAMILY",
-      "Once three to five families are seated, anyone can type: start",
-      "Keep this line secret. It gets your seat back if you're cut off:",
-      "  resume {code} {key}",
-    ],
-  )
+  var greeting: List<Text> = [
+    "You are the {family} family. Friends can sit with you by typing: join {code} FAMILY",
+    "Once three to five families are seated, anyone can type: start",
+    "Keep this line secret. It gets your seat back if you're cut off:",
+    "  resume {code} {key}",
+  ]
+  if wanted_code is none {
+    greeting.insert(1, "On your own? Seat a computer family by typing: invite FAMILY")
+  }
+
+  (session, greeting)
 }
 
 // Each step of a game makes news, so there's no need to watch the game too.
