@@ -8,14 +8,14 @@ import ./views
 const three_families: List<Name> = ["Alder", "Birch", "Cedar"]
 
 // A game, with the dice that it's played with and all of its news so far.
-type Table { game: Game, turn: Turn }
+type Table { game: Game, turn: Turn, computers: List<Name> = [] }
 
 fn Table.new(seed: Int = 1, families: [Name] = three_families, computers: [Name] = []) -> Table {
   require Set.of(families).size == families.size  // A room refuses a name that's taken.
 
   var turn = Turn(seed)
   game = Game(families, computers, edit turn)
-  Table { game, turn }
+  Table { game, turn, computers }
 }
 
 // Returns the reason if the move is refused, and then discards what it did, as the server does.
@@ -810,16 +810,55 @@ fn expect_fair_inheritance(before: Game, after: Game, wills: Map<Name, List<Name
   }
 }
 
+// Returns the words that follow these in the first line that has them, without punctuation.
+fn words_after(news: [Text], words: Str) -> List<Text>? {
+  rest = try news.filter_map(line => line.cut_text(words).1).first()
+  rest.words().map(word => "{word.trim_chars(ascii_set(",.\""))}")
+}
+
+// Reads in the news what the computer added to a family's plans, and checks it by the ticket's
+// words.
+fn expect_computer_plans(before: Table, family: Name, news: [Text]) -> List<Move> {
+  game = before.game
+  :wills(succession) = game.phase else panic("it isn't time for wills")
+  own = succession.plans_of(family)
+  var added = List<Move>()
+  for sled in game.sleds_of(family) {
+    if sled.keeper is :attic(_) or not own.will_for(sled).is_empty() { continue }
+    some([first, "or", "else", second, "or", "else", third]) =
+      words_after(news, "\"{sled.name} is left to ") else panic("it doesn't name three heirs")
+    heirs = [names.parse(first), names.parse(second), names.parse(third)]
+    expect heirs.sorted() == before.cradles(family).map(cradle => cradle.name).sorted()
+    added.push(:will(sled.name, heirs))
+  }
+
+  if own.courtship is not none { return added }
+  choices = scoring.standings(game)
+    .filter(score => score.family != family)
+    .flat_map(score => before.parents(score.family).keys().map(parent => (score.total(), parent)))
+    .filter(((_, parent)) => not game.suitors(family, parent).is_empty())
+  asked = words_after(news, " {family} proposes to ")
+    else words_after(news, " {family} family calls on ")
+    else words_after(news, " {family} family has nobody left who could marry ")
+  expect (asked is none) == choices.is_empty()
+
+  beloved = names.parse((asked else return added)[0])
+  expect choices.has((choices[0].0, beloved))
+  added + [court(beloved, min(game.family(family).coins, 3))]
+}
+
 // Returns the move that was accepted, if any. Unruly players also come and go, move when they
 // haven't been asked to, and repeat moves from earlier in the game.
 fn Table.act_at_random(
   edit self,
   is_unruly: Bool,
+  has_computer: Bool,
   past: [Move],
   edit luck: random.Rng,
 ) -> (Name, Move)? {
   is_out_of_turn = is_unruly and (@game.awaited().is_empty() or luck.below(3) == 0)
-  family = pick(edit luck, if is_out_of_turn { @game.family_names() } else { @game.awaited() })
+  people = @game.family_names().filter(name => not @computers.has(name))
+  family = pick(edit luck, if is_out_of_turn { people } else { @game.awaited() })
   var move = random_move(@game, family, edit luck)
   @turn = Turn(luck.next())
   if is_unruly {
@@ -829,6 +868,10 @@ fn Table.act_at_random(
         return none
       }
       1 | 2 => move = pick(edit luck, past)
+      3 | 4 if has_computer and not @game.family(family).is_on_autoplay => {
+        @autoplay(family)
+        return none
+      }
       else => {}
     }
   }
@@ -836,14 +879,22 @@ fn Table.act_at_random(
   if @refusal(family, move) is none { (family, move) } else { none }
 }
 
-fn play_at_random(seed: Int, is_unruly: Bool) {
+// With `has_computer`, it plays some of the families, and unruly players also use `autoplay`.
+fn play_at_random(seed: Int, is_unruly: Bool, has_computer: Bool = false) {
   all_families: List<Name> = ["Alder", "Birch", "Cedar", "Dahl", "Elm"]
-  var table = Table(seed, all_families[..3 + seed.floor_mod(3)]), luck = random.stream(seed, 1)
-  var referee = Referee(table.game), wills = Map<Name, List<Name>>()
+  families = all_families[..3 + seed.floor_mod(3)]
+  var luck = random.stream(seed, 1), computers = List<Name>()
+  if has_computer {
+    computers =
+      luck.sample(families, luck.between(if is_unruly { 0 } else { 1 }, families.size - 1))
+  }
+
+  var table = Table(seed, families, computers)
+  var referee = Referee(table.game, computers), wills = Map<Name, List<Name>>()
   var past: List<Move> = [:court(none), :enter(none, none)]
   while table.game.phase is not :over {
     before = copy table.game
-    accepted = table.act_at_random(is_unruly, past, edit luck)
+    accepted = table.act_at_random(is_unruly, has_computer, past, edit luck)
     after = table.game
     if accepted is some((family, move)) {
       past.push(move)
@@ -854,6 +905,20 @@ fn play_at_random(seed: Int, is_unruly: Bool) {
         expect_rivals_told_nothing(before, table, family, move)
       } else {
         expect move is not :job(_) | :will(..) | :court(_)
+      }
+    }
+
+    for family in after.families.filter(family => family.is_on_autoplay).map(it => it.name) {
+      expect not after.awaited().has(family)
+      if before.phase is :wills(_) and after.step != before.step and before.must_choose(family) {
+        for move in expect_computer_plans(
+          Table { ..table, game: before },
+          family,
+          table.turn.news,
+        ) {
+          referee.note(family, move)
+          if move is :will(sled, heirs) { wills[sled] = heirs }
+        }
       }
     }
 
@@ -883,4 +948,14 @@ test "whatever the families try, the game ends and its rules hold" {
 test "the rules also hold when families come and go, and move out of turn" {
   set_time_limit(120s)
   play_at_random(each(60..120), is_unruly: true)
+}
+
+test "the computer keeps the rules, and plays as the referee expects" {
+  set_time_limit(120s)
+  play_at_random(each(120..150), is_unruly: false, has_computer: true)
+}
+
+test "it does so too when people come and go, and turn autoplay on and off" {
+  set_time_limit(120s)
+  play_at_random(each(150..195), is_unruly: true, has_computer: true)
 }

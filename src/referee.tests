@@ -1,5 +1,6 @@
 // A referee for the random games, who keeps the books by the words of `rules` and `help`. They hear
 // the moves and the news, and work out every coin, ribbon, part and point without the game's code.
+// They also work out what the computer should do in the workshop and on the hill.
 import ./game { Courtship, Game, Job, Move }
 import ./hills { Terrain }
 import ./names { Name }
@@ -29,10 +30,11 @@ pub type Referee {
   terrain: Terrain = :meadow,
   riders: Map<Name, Rider> = Map(),          // By family.
   courtships: Map<Name, Courtship> = Map(),  // By family.
+  autoplayed: Set<Name>,
 }
 
-pub fn Referee.new(game: Game) -> Referee {
-  var referee = Referee {}
+pub fn Referee.new(game: Game, computers: [Name]) -> Referee {
+  var referee = Referee { autoplayed: Set.of(computers) }
   for family in game.family_names() {
     referee.coins[family] = 4
     referee.ribbons[family] = 0
@@ -102,6 +104,12 @@ pub fn Referee.hear(edit self, line: Str, game: Game) {
       @winters += 1
       for family in game.family_names() { @coins[family] += 2 }
     }
+    ["The", "computer", "plays", "for", "the", family, _] =>
+      _ = @autoplayed.add(names.parse(family))
+    ["The", family, "family", "is", "back"] => _ = @autoplayed.swap_remove(names.parse(family))
+    ["The", family, "family", "stays", ..] if @autoplayed.has(names.parse(family)) => {
+      expect @work_as_computer(names.parse(family), game) is none
+    }
     [child, family, "aged", _, "drags", sled, ..] =>
       @enter(names.parse(family), names.parse(sled), names.parse(child), game)
     [_, family, "throws", faces, ..] =>
@@ -128,9 +136,67 @@ fn number(word: Str) -> Int { word.to_int() else panic("{word} isn't a number") 
 
 fn Referee.generation(self) -> Int { (@winters - 1) / 3 }
 
+fn Referee.year(self) -> Int { 1905 + 30 * @generation() + (@winters - 1) % 3 }
+
+// Eldest first.
+fn Referee.children(self, family: Name, game: Game) -> List<Name> {
+  game.tree.everyone()
+    .filter(person => person.family == family and @year() - person.born <= 12)
+    .sorted_by(person => person.born)
+    .map(person => person.name)
+}
+
+// Books the jobs that the computer should have had done, and returns the sled that it should race.
+fn Referee.work_as_computer(edit self, family: Name, game: Game) -> Name? {
+  children = @children(family, game)
+  var best: (Bool, Int, Name)? = none
+  for name in @sleds.keys() {
+    if @sleds[name].keeper == :attic(family) {
+      @note_job(family, :fetch(name, children[children.size - 1]))
+    }
+
+    entry = @sleds[name]
+    if entry.keeper.family() != family { continue }
+    if 2 * entry.parts.count(part => part.wear == 5) > @coins[family] { continue }
+    has_raced = entry.generations_raced.has(@generation())
+    wear = entry.parts.sum(part => Int(part.wear))
+    if best is some(leader) and (leader.0, leader.1) <= (has_raced, wear) { continue }
+    best = (has_raced, wear, name)
+  }
+
+  (_, _, sled) = try best
+  for slot in Slot.all {
+    if @sleds[sled].parts[Int(slot)].wear == 5 { @note_job(family, :replace(sled, slot)) }
+  }
+
+  for wear in [4, 3, 2] {
+    for slot in Slot.all {
+      if @sleds[sled].parts[Int(slot)].wear == wear and @coins[family] > 0 {
+        @note_job(family, :mend(sled, slot))
+      }
+    }
+  }
+
+  sled
+}
+
+table computer_dice(limit: Int) -> Int {
+  0..=8   => 1
+  9..=12  => 2
+  13..=16 => 3
+  else    => 4
+}
+
 fn Referee.enter(edit self, family: Name, sled: Name, child: Name, game: Game) {
+  if @autoplayed.has(family) {
+    expect @work_as_computer(family, game) == sled
+    children = @children(family, game)
+    owner = children.first_where(name => @sleds[sled].keeper == :owner(name, family))
+    expect child == (owner else children[0])
+  }
+
   rider = game.tree.person(child)
-  age = 1905 + 30 * @generation() + (@winters - 1) % 3 - rider.born
+  age = @year() - rider.born
   expect rider.family == family and age <= 12 and not @riders.has(family)
   expect @sleds[sled].keeper is :owner(_, holder) and holder == family
   @riders[family] = Rider { sled, age }
@@ -139,11 +205,14 @@ fn Referee.enter(edit self, family: Name, sled: Name, child: Name, game: Game) {
 fn Referee.ride(edit self, family: Name, throw: [Int]) {
   edit rider = @riders[family]
   edit parts = @sleds[rider.sled].parts
-  chosen = rider.dice.take() else 2  // A family that's away throws two.
+  weight = if rider.age >= 11 { 1 } else { 0 }
+  limit = @terrain.limit - weight - (parts[2].wear + parts[3].wear) / 2
+
+  // A family that's away throws two, unless the computer plays it.
+  chosen = rider.dice.take() else if @autoplayed.has(family) { computer_dice(limit) } else { 2 }
   expect throw.size == chosen and parts.all(part => part.wear < 5)
 
-  weight = if rider.age >= 11 { 1 } else { 0 }
-  if throw.sum() <= @terrain.limit - weight - (parts[2].wear + parts[3].wear) / 2 {
+  if throw.sum() <= limit {
     rider.yards += max(throw.sum() + weight - (parts[0].wear + parts[1].wear) / 2, 0)
   }
 
@@ -192,6 +261,7 @@ fn Referee.note_heirs(edit self, game: Game) {
 pub fn Referee.expect_same_books(self, game: Game) {
   for family in game.families {
     expect family.coins == @coins[family.name] and family.ribbons == @ribbons[family.name]
+    expect family.is_on_autoplay == @autoplayed.has(family.name)
   }
 
   expect game.sleds.map(sled => sled.name) == @sleds.keys()
