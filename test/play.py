@@ -2,7 +2,8 @@
 """Plays whole games against the built server, over real sockets.
 
 Twenty-four tables of five play at once, which is as many as one address may seat in a minute. The
-server is killed partway through, and every player gets their seat back and finishes.
+server is killed partway through, and every player gets their seat back and finishes. Then 24
+people each play alone, against four computer families.
 
 The test runner sets PROGRAM and PORT. To read one player's game, set TRANSCRIPT to a file's name.
 """
@@ -121,6 +122,17 @@ async def play_second_half(players):
     assert stories.pop().count("~~~ The story of") >= 2 * len(FAMILIES), "a sled is missing"
 
 
+async def play_alone(number):
+    player = Player(FAMILIES[0], number)
+    await player.sit(f"new {FAMILIES[0]}")
+    for family in FAMILIES[1:]:
+        player.send(f"invite {family}")
+    player.send("start")
+    await player.play(r"The .* (wins|the win)!")
+    assert "Waiting for" not in player.seen, "a lone player was told to wait"
+    assert "You fell behind" not in player.seen, "one move made more news than a table keeps"
+
+
 async def main():
     server = start_server()
     try:
@@ -129,6 +141,12 @@ async def main():
         server.wait()
         server = start_server()
         await asyncio.gather(*(play_second_half(players) for players in tables))
+
+        # This also starts the address's count of seats afresh.
+        server.kill()
+        server.wait()
+        server = start_server()
+        await asyncio.gather(*(play_alone(number) for number in range(TABLES)))
 
         server.terminate()
         assert server.wait(10) == 0, "the server didn't stop cleanly"
