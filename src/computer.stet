@@ -12,6 +12,9 @@ const max_spill_percent = 20
 
 // All of the family's moves in this step, in order. The last is its final choice.
 pub fn moves(game: Game, family: Name, lots: random.Rng) -> List<Move> {
+  claim every move in result { move is not :job(:build(..)) }
+  claim every move in result { fills_a_blank(move, game.plans_of(family)) }
+
   match game.phase {
     :workshop(_) => workshop_moves(game, family)
     :race(race) => [roll(game, family, race)]
@@ -21,9 +24,22 @@ pub fn moves(game: Game, family: Name, lots: random.Rng) -> List<Move> {
   }
 }
 
+// Says that the move doesn't replace a will that names an heir, or a courtship.
+spec fn fills_a_blank(move: Move, own: Plans) -> Bool {
+  match move {
+    :will(sled, _) => own.heirs_to(sled).is_empty()
+    :court(_) => own.courtship is none
+    :job(_) | :enter(..) | :rest | :roll(_) | :seal => true
+  }
+}
+
 // ## In the workshop
 
 fn workshop_moves(game: Game, family: Name) -> List<Move> {
+  claim every move in result {
+    move is :job(:fetch(..) | :replace(..) | :mend(..)) | :enter(..) | :rest
+  }
+
   (own_sleds, coins) = (game.sleds_of(family), game.family(family).coins)
   child = game.riders_of(family).last()?.name
     else panic("each family has a child who fits for the whole generation")
@@ -48,6 +64,8 @@ fn replacements(sled: Sled) -> List<Job> {
 
 // Replaces what's broken, and then mends the most worn part for as long as that's worth a coin.
 fn repairs(sled: Sled, coins: Int) -> List<Job> {
+  claim every job in result { job is :replace(..) | :mend(..) }
+
   var jobs = replacements(sled)
   var wear = sled.parts.map(part => if part.is_broken() { 0 } else { Int(part.wear) })
   loop {
@@ -85,6 +103,8 @@ fn planning_moves(
   own: Plans,
   lots: random.Rng,
 ) -> List<Move> {
+  claim every move in result { fills_a_blank(move, own) }
+
   var planned = List<Move>(), draws = copy lots
   var heirs = cradles
     .filter(cradle => game.tree.person(cradle.parents[0]).family == family)

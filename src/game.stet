@@ -5,6 +5,7 @@
 // caller has to discard it.
 part custody, lookalikes, racing, weddings, wills, workshop
 
+import random
 import server/store
 import ./computer
 import ./hills { DiceCount, Hill }
@@ -60,6 +61,8 @@ pub Game is store.Row
 pub fn Game.new(family_names: [Name], computers: [Name], edit turn: Turn) -> Game {
   proved require names.are_distinct(family_names)
   claim result.is_in_order()
+  claim result.families.size == family_names.size
+    and every at, name in family_names { result.families[at].is_on_autoplay == computers.has(name) }
 
   var game = Game {
     families: family_names.map(name => {
@@ -142,6 +145,13 @@ pub fn Game.play(edit self, family: Name, move: Move, edit turn: Turn) -> List<T
     has_done_job(old self, self, job)
   }
 
+  // A move ends its own family's autoplay, and no other's.
+  claim if succeeds and (old self).is_in_order() {
+    every at, was in old @families {
+      @families[at].is_on_autoplay == (was.is_on_autoplay and was.name != family)
+    }
+  }
+
   @family(family).mark_away(false, edit turn)
   reply = @make_move(family, move, edit turn)
   prove carries_on(old self, self) and @step == old @step
@@ -199,12 +209,33 @@ pub fn Game.set_away(edit self, families: [Name], is_away: Bool, edit turn: Turn
     @families[at].is_away == if families.has(was.name) { is_away } else { was.is_away }
   }
 
+  // Coming back ends autoplay, and leaving doesn't.
+  claim every at, was in old @families {
+    @families[at].is_on_autoplay == (was.is_on_autoplay and (is_away or not families.has(was.name)))
+  }
+
   mark_all_away(edit @families, families, is_away, edit turn)
   @advance(edit turn)
 }
 
 // Makes the family away, and has the computer play it until it's back.
 pub fn Game.start_autoplay(edit self, family: Name, edit turn: Turn) {
+  claim if succeeds and (old self).is_in_order() {
+    follows_wills(old self, self) and keeps_wills(old self, self)
+  }
+
+  // Just this family is handed over, however many steps are then settled.
+  claim if succeeds {
+    every at, was in old @families {
+      now = @families[at]
+      if was.name == family {
+        now.is_on_autoplay or not (old self).is_in_order()
+      } else {
+        now.is_away == was.is_away and now.is_on_autoplay == was.is_on_autoplay
+      }
+    }
+  }
+
   if @phase is :over { fail Refusal("the game is over.") }
   @family(family).hand_to_computer(edit turn)
   @advance(edit turn)
@@ -237,29 +268,67 @@ fn Family.mark_away(edit self, is_away: Bool, edit turn: Turn) {
   turn.announce("The {@name} family is {if is_away { "away" } else { "back" }}.")
 }
 
+// Makes the choices that are left in this step, family by family in seat order.
 fn Game.play_for_absent(edit self, edit turn: Turn) {
-  // Without the computer, this spends nothing, and leaves every sled and every will as it is.
-  spec is_cautious = every family in old @families { not family.is_on_autoplay }
-  claim if is_cautious { identical(self, Game { ..old self, phase: @phase }) }
-  claim (@phase is :wills(_)) == (old @phase is :wills(_))
-    and (@phase is :over) == (old @phase is :over)
-  claim if is_cautious {
-    every sled in @sleds { @will_for(sled) == (old self).will_for(sled) }
+  claim carries_on(old self, self) and has_same_step(old self, self)
+  claim only_autoplay_spends(old self, self) and only_autoplay_plans(old self, self)
+  claim if (old self).is_in_order() { only_autoplay_works(old self, self) }
+  claim if old @phase is :over { identical(self, old self) }
+
+  // Each family gets its own seat's lots, whatever was drawn or thrown before.
+  claim before computer.moves(_, family, lots) {
+    any seat, own in old @families { own.name == family and lots == (old turn).lots(seat) }
   }
 
   for seat, family in @family_names() {
-    if not @must_choose(family) { continue }
-    moves: List<Move> = if @family(family).is_on_autoplay {
-      computer.moves(self, family, turn.lots(seat))
-    } else {
-      [@cautious_move(family)]
-    }
+    invariant carries_on(old self, self) and has_same_step(old self, self)
+    invariant only_autoplay_spends(old self, self) and only_autoplay_plans(old self, self)
+    invariant if (old self).is_in_order() { only_autoplay_works(old self, self) }
 
-    for move in moves {
-      _ = @make_move(family, move, edit turn) catch refusal {
-        panic("a move for an absent family was refused: {refusal.reason}")
+    if @must_choose(family) { @play_for(family, turn.lots(seat), edit turn) }
+  }
+}
+
+fn Game.play_for(edit self, family: Name, lots: random.Rng, edit turn: Turn) {
+  proved require @must_choose(family)
+  claim carries_on(old self, self) and has_same_step(old self, self)
+  claim only_autoplay_spends(old self, self) and only_autoplay_plans(old self, self)
+  claim if (old self).is_in_order() { only_autoplay_works(old self, self) }
+
+  moves: List<Move> = if @family(family).is_on_autoplay {
+    computer.moves(self, family, lots)
+  } else {
+    [@cautious_move(family)]
+  }
+
+  for move in moves {
+    invariant carries_on(old self, self) and has_same_step(old self, self)
+    invariant only_autoplay_spends(old self, self) and only_autoplay_plans(old self, self)
+    invariant if (old self).is_in_order() { only_autoplay_works(old self, self) }
+
+    @move_for(family, move, edit turn)
+  }
+}
+
+// The reply is dropped, since it would tell of a will or a courtship.
+fn Game.move_for(edit self, family: Name, move: Move, edit turn: Turn) {
+  proved require move is not :job(:build(..))
+  proved require @autoplays(family) or move is :enter(..) | :rest | :roll(_) | :seal
+  claim carries_on(old self, self) and has_same_step(old self, self)
+  claim only_autoplay_spends(old self, self)
+  claim if (old self).is_in_order() { only_autoplay_works(old self, self) }
+  claim every other: Name {
+    (was, now) = ((old self).plans_of(other), @plans_of(other))
+    (now.is_sealed or not was.is_sealed)
+      and (now.courtship == was.courtship or (other == family and move is :court(_)))
+      and every sled: Name {
+        now.heirs_to(sled) == was.heirs_to(sled)
+          or (other == family and move is :will(named, _) and named == sled)
       }
-    }
+  }
+
+  _ = @make_move(family, move, edit turn) catch refusal {
+    panic("a move for an absent family was refused: {refusal.reason}")
   }
 }
 
@@ -275,6 +344,9 @@ fn Game.cautious_move(self, family: Name) -> Move {
 
 // The families that this step is waiting for.
 pub fn Game.awaited(self) -> List<Name> {
+  // Nobody waits for the computer, so `hurry` never names a family that it plays.
+  claim every name in result { not @family(name).is_on_autoplay }
+
   @family_names().filter(family => @must_choose(family) and not @family(family).is_away)
 }
 

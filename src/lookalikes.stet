@@ -68,7 +68,15 @@ pub fn with_away(take game: Game, families: [Name], is_away: Bool, take turn: Tu
   Effect { game, turn }
 }
 
-// These three are lemmas. Each makes the calls that it compares, so that they're known to return.
+pub fn with_autoplay(take game: Game, family: Name, take turn: Turn) -> Effect {
+  game.start_autoplay(family, edit turn) catch refusal {
+    return Effect { game, turn, outcome: :refused(refusal) }
+  }
+
+  Effect { game, turn }
+}
+
+// These four are lemmas. Each makes the calls that it compares, so that they're known to return.
 
 fn move_in_both(first: Game, second: Game, viewer: Name, family: Name, move: Move, turn: Turn) {
   proved require look_alike(first, second, viewer)
@@ -118,4 +126,36 @@ pub fn set_away_in_both(
   )
 
   _ = (with_away(first, families, is_away, turn), with_away(second, families, is_away, turn))
+}
+
+pub fn start_autoplay_in_both(first: Game, second: Game, viewer: Name, family: Name, turn: Turn) {
+  proved require look_alike(first, second, viewer)
+  claim agree(
+    with_autoplay(first, family, turn),
+    with_autoplay(second, family, turn),
+    viewer,
+    first.step,
+  )
+
+  _ = (with_autoplay(first, family, turn), with_autoplay(second, family, turn))
+}
+
+// Says that two races differ at most in the dice that the viewer's rivals have picked up.
+spec fn races_look_alike(first: Game, second: Game, viewer: Name) -> Bool {
+  identical(first, Game { ..second, phase: first.phase })
+    and first.phase is :race(ours)
+    and second.phase is :race(theirs)
+    and ours.hill == theirs.hill
+    and ours.stretch == theirs.stretch
+    and ours.racer_of(viewer) == theirs.racer_of(viewer)
+}
+
+// With the same lots, the computer makes the same moves whatever its rivals have chosen in secret.
+// Nothing is secret in the workshop, and the computer is never given the dice.
+pub proof fn computer_never_peeks(first: Game, second: Game, family: Name, lots: random.Rng) {
+  require look_alike(first, second, family) or races_look_alike(first, second, family)
+
+  claim if computer.moves(first, family, lots) returns moves {
+    computer.moves(second, family, lots) == moves
+  }
 }

@@ -6,7 +6,7 @@ import sha256
 import server/store
 import ./game {
   await_the_same, carries_on, Game, look_alike, max_families, Move, min_families, Outcome,
-  play_in_both, set_away_in_both,
+  play_in_both, set_away_in_both, start_autoplay_in_both,
 }
 import ./names { Name }
 import ./protocol { Command, Query }
@@ -80,6 +80,8 @@ pub fn Room.has_people(self) -> Bool { @seats.any(seat => not seat.is_computer()
 fn Room.families(self) -> List<Name> { @seats.map(seat => seat.family) }
 
 fn Room.computers(self) -> List<Name> {
+  claim every seat in @seats { result.has(seat.family) == (seat.key_hash is none) }
+
   @seats.filter(seat => seat.is_computer()).map(seat => seat.family)
 }
 
@@ -173,6 +175,36 @@ pub fn Room.run(
       and identical(@game, old @game)
       and @game is some(game)
       and @warning == Warning { step: game.step, families: game.awaited(), given: now }
+  }
+
+  // A game starts with the computer playing just the families that have no key.
+  claim if old @game is none and @game is some(started) {
+    every at, seat in @seats {
+      started.families[at].is_on_autoplay == (seat.key_hash is none)
+    }
+  }
+
+  // From then on, only a family's own `autoplay` hands it over, and just its own `back` or move
+  // takes it back.
+  claim if succeeds
+      and old @game is some(earlier)
+      and earlier.is_in_order()
+      and @game is some(later) {
+    every at, was in earlier.families {
+      is_own = (old self).family_with(ticket) == was.name
+      later.families[at].is_on_autoplay == match command {
+        :autoplay if is_own => true
+        :back | :play(_) if is_own => false
+        else => was.is_on_autoplay
+      }
+    }
+  }
+
+  // A person loses their seat only by their own `leave`.
+  claim every seat in old @seats {
+    @seats.has(seat)
+      or seat.key_hash is none
+      or (command is :leave and seat.key_hash == ticket.key_hash)
   }
 
   family = @seated_family(ticket)

@@ -74,11 +74,12 @@ pub fn commands_keep_secrets(
     match command {
       :play(move) => play_in_both(ours, theirs, viewer, mover, move, turn)
       :leave => set_away_in_both(ours, theirs, viewer, [mover], true, turn)
+      :autoplay => start_autoplay_in_both(ours, theirs, viewer, mover, turn)
       :back => set_away_in_both(ours, theirs, viewer, [mover], false, turn)
       :hurry => if first.warning is some(warning) {
         set_away_in_both(ours, theirs, viewer, warning.late_among(ours.awaited()), true, turn)
       }
-      :say(_) | :invite(_) | :dismiss(_) | :autoplay | :start => {}
+      :say(_) | :invite(_) | :dismiss(_) | :start => {}
     }
   }
 

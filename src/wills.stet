@@ -16,6 +16,10 @@ pub data Plans {
 
 pub fn Plans.will_for(self, sled: Sled) -> List<Name> { @wills.get(sled.name) else [] }
 
+pub spec fn Plans.heirs_to(self, sled: Name) -> [Name] {
+  if @wills.get(sled) is some(heirs) { heirs } else { [] }
+}
+
 pub type Succession { pub readonly cradles: List<Cradle>, plans: Map<Name, Plans> = Map() }
 
 pub Succession is store.Row
@@ -60,7 +64,7 @@ fn Game.choose_parents(self, family: Name, edit turn: Turn) -> [Name; children_p
   [grown[0], grown[1], if turn.roll() <= 2 { grown[0] } else { grown[2] }]
 }
 
-spec fn Game.plans_of(self, family: Name) -> Plans {
+pub spec fn Game.plans_of(self, family: Name) -> Plans {
   if @phase is :wills(succession) { succession.plans_of(family) } else { Plans {} }
 }
 
