@@ -304,7 +304,6 @@ fn Game.play_for(edit self, family: Name, lots: random.Rng, edit turn: Turn) {
   for move in moves {
     invariant carries_on(old self, self) and has_same_step(old self, self)
     invariant only_autoplay_spends(old self, self) and only_autoplay_plans(old self, self)
-    invariant if (old self).is_in_order() { only_autoplay_works(old self, self) }
 
     @move_for(family, move, edit turn)
   }

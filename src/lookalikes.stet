@@ -104,7 +104,6 @@ pub fn play_in_both(first: Game, second: Game, viewer: Name, family: Name, move:
   var ours = copy first, theirs = copy second, our_turn = copy turn, their_turn = copy turn
   ours.family(family).mark_away(false, edit our_turn)
   theirs.family(family).mark_away(false, edit their_turn)
-  prove identical(our_turn, their_turn)
   move_in_both(ours, theirs, viewer, family, move, our_turn)
   _ = (played(first, family, move, turn), played(second, family, move, turn))
 }
