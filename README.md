@@ -48,7 +48,7 @@ lasts until you type `back` or make a move.
   to ride, in that heir's family. If there's none, it goes to the nearest young relative: the elder
   in a tie, and then the first in the family tree. Failing that, it goes to its owner's attic. At
   other times a sled changes hands only by `fetch`. How closely two people are related is only
-  tested.
+  tested, and so is that a sled follows a will that the computer wrote.
 - **One place for each sled.** After any command, every sled has exactly one owner or sits in one
   attic. None is lost or doubled, until its table is abandoned. Whoever has a sled is in its story,
   and nothing there is ever changed or dropped. Printing the story is only tested.
@@ -67,18 +67,29 @@ lasts until you type `back` or make a move.
   look at it or to hear its news. No two seats have the same family, and a move is played for that
   seat's. You can race only your own family's sled. Your move changes no rival's coins, ribbons,
   sleds, race entry, dice, will or courtship, though it may be the last that the table was waiting
-  for, and so set off a race or the weddings. That a connection holds only its own key is only
-  tested.
+  for, and so set off the computer's moves, a race or the weddings. That a connection holds only its
+  own key is only tested.
 - **The move that you typed.** Once a line has been read as a move, no other is given to the game in
   its place. If the game accepts it, the job or the choice is made with just the sleds, part,
   people, dice and gift that it named, with heirs in their order. Reading the line is only tested,
   and so are the sled and rider that `race` picks when you name none, and that the race and the
   proposal later go by what you chose.
-- **Being away.** A command makes you away only if it's your own `leave`, or a `hurry` when you were
-  warned about this same choice at least one minute and less than five minutes ago, and still
-  haven't made it. Only an accepted `hurry` changes a warning, and then it names whoever is awaited
-  and plays for nobody. It's only tested that you're shown the warning, that the times come from the
-  server's clock, and that `hurry` does warn or go on when it should.
+- **Being away.** A command makes you away only if it's your own `leave` or `autoplay`, or a `hurry`
+  when you were warned about this same choice at least one minute and less than five minutes ago,
+  and still haven't made it. Only an accepted `hurry` changes a warning, and then it names whoever
+  is awaited and plays for nobody. It's only tested that you're shown the warning, that the times
+  come from the server's clock, and that `hurry` does warn or go on when it should.
+- **Whom the computer plays.** It starts with just the invited families. It takes yours over only at
+  your own `autoplay`, and hands it back at just your `back` or your accepted move. The moves that
+  are made for any other absent family leave its coins, sleds, wills and courtship as they were.
+  Under `autoplay` they keep sealed plans, any will that names an heir, and any courtship. A family
+  that the computer plays is never awaited. `dismiss` never frees a person's seat.
+- **The computer doesn't peek.** With the same lots, it chooses the same moves for a family whatever
+  the rivals have willed, whomever they court, and whatever dice they've picked up. A seat's lots
+  don't depend on the dice, or on what was drawn for another seat. Lots and dice come from one fresh
+  seed for each command, so this trusts the random generator to keep them unrelated. The computer's
+  moves are checked on every call by the code that checks a person's, and its wills and courtships
+  make no news. That none is ever refused is only tested, and so is that it plays as NOTES.md says.
 - **Scoring.** A throw is a spill exactly when it's over the limit, and a spill is worth no yards. A
   finish gives each racer the ribbons for their place, a job costs its price, and weddings neither
   make nor lose coins. The standings give each family its ribbons and its own sleds' points, and
@@ -95,10 +106,11 @@ earlier version began.
 ## What's tested
 
 The rest is only tested, including who marries whom, and that an answered move survives a crash or a
-power cut. The tests play 120 whole games at random, half of them with families who come and go and
+power cut. The tests play 195 whole games at random, 105 of them with families who come and go and
 move out of turn. After every move, a referee (src/referee.tests) checks each family's coins and
 ribbons, and each sled's keeper and parts, against books of their own. They also check the scores
-and the winner. test/play.py plays 24 games at once against the built server.
+and the winner. The computer plays in 75 of the games, where each of its choices is checked too.
+test/play.py plays 24 games at once against the built server, and then 24 with one person in each.
 
 Each form of each command is written out, with random names, and has to be read back as the same
 request. A short line of sample words has to be refused, or else read with nothing dropped or added.
@@ -113,7 +125,7 @@ Everything is in src/. The game's rules never wait, and are given their dice.
 | sleds, people, inheritance, hills | one sled, the family tree, who inherits, and one throw |
 | game, with its parts workshop, racing, wills and weddings | a game's state, and each move |
 | computer | the moves that the computer chooses |
-| custody and lookalikes (parts of game), and secrecy (a part of rooms) | the terms that claims use, and the proofs of secrecy |
+| custody and lookalikes (parts of game), and secrecy (a part of rooms) | the terms that claims use, and the proofs of secrecy and of no peeking |
 | scoring, stories, views, help | points, and what players read |
 | rooms, state, audit | seats, the saved tables, and the rules on every save |
 | protocol, sessions, talk, main | parsing, connections and startup |
