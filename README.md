@@ -89,7 +89,8 @@ lasts until you type `back` or make a move.
   don't depend on the dice, or on what was drawn for another seat. Lots and dice come from one fresh
   seed for each command, so this trusts the random generator to keep them unrelated. The computer's
   moves are checked on every call by the code that checks a person's, and its wills and courtships
-  make no news. That none is ever refused is only tested, and so is that it plays as NOTES.md says.
+  make no news until they're read. That none is ever refused is only tested, and so is that it plays
+  as NOTES.md says.
 - **Scoring.** A throw is a spill exactly when it's over the limit, and a spill is worth no yards. A
   finish gives each racer the ribbons for their place, a job costs its price, and weddings neither
   make nor lose coins. The standings give each family its ribbons and its own sleds' points, and
