@@ -1,9 +1,12 @@
 # Notes
 
 ## Open questions about the spec
-- **Should `autoplay` respect `court nobody`?** Here that's no courtship, just as if I'd typed
-  nothing, so the computer courts someone with up to 3 of my coins. To prevent that, I can `seal`
-  first. The alternative is to remember `court nobody` as a choice, and keep it.
+- **Should `undo` take back a `build`?** The ticket says any job, but that would lose a sled and its
+  story, against rules 2 and 4. So it's refused, and the jobs before the build are out of reach too.
+  The alternative is an exception to both rules, for a sled that has never left the workshop.
+- **Should a sled remember a child whose `fetch` was taken back?** Here it does, by rule 4, but that
+  child scores no point, by rule 12. So a story can remember more owners than it scores for. The
+  alternative is to make a `fetch` final, as a `build` is.
 
 ## Rules that must always hold
 1. My sled goes to the first eligible heir in my will. If there's none, it goes to the nearest
@@ -23,6 +26,9 @@
     on a rival's unthrown dice, or on a throw still to come.
 11. The computer makes only moves that a person in its seat could make, and its own plans stay as
     secret as a person's.
+12. `undo` gives back exactly what the job cost, and only once. No run of jobs and undos gains me a
+    coin, a point or a free repair.
+13. My `undo` changes nothing of a rival's.
 
 ## Other rules that a player would notice
 The game's own rules, with their numbers, are what the `rules` command prints (src/help.stet).
@@ -76,6 +82,13 @@ Beyond those:
 - A line over 400 bytes ends the connection, and so do ten silent minutes without a seat.
 - Resuming shows the table's last 20 lines. A client more than 500 lines behind skips ahead.
 
+### Taking back a job
+- Until I `race` or `rest`, `undo` takes back my latest job of this winter that still stands, and
+  `families` and `scores` show my family as before that job. A refused `undo` isn't one of my three.
+- A job that's taken back stays in the sled's story, followed by a line that puts it right: the part
+  is put back as it was, the parts are traded again, or the sled is put back in the attic.
+- A job that was saved by a version without `undo` can't be taken back.
+
 ### The computer
 - Before the start, any seated player may `invite` a computer family wherever `join` could seat that
   name, or `dismiss` one. It has no `resume` line. The table closes if its last person leaves.
@@ -85,7 +98,8 @@ Beyond those:
   and restarts, until `back` or an accepted move of mine. A choice that I'd made final stands. It's
   refused before the start, after the end, and when it's already on.
 - Nobody waits for the computer, and `hurry` never names a family that it plays. It moves once the
-  last awaited person has chosen, in seat order, at a person's prices and with the same news.
+  last awaited person has chosen, in seat order, at a person's prices and with the same news. It
+  never uses `undo`.
 - In the workshop it fetches each attic sled for its last listed rider. Of the sleds whose broken
   parts it can afford to replace, it picks one that hasn't raced in this generation, then the least
   total wear (a broken part counts 5), then the first listed. With none, it rests.
@@ -94,6 +108,7 @@ Beyond those:
 - On the hill it throws the most dice whose chance of a spill is 20% or less, or else one.
 - It leaves each owned sled to its family's three children to come, in an order drawn afresh for
   each sled. Under `autoplay` it keeps any will of mine that names an heir, and any courtship.
+  `court nobody` only withdraws a courtship, so the computer may still court unless I've sealed.
 - Of the parents-to-be whom it may court, it takes those whose families have the highest total in
   `scores`, and draws one, each as likely as the next. The gift is all its coins, up to 3, even if
   that's none. If it may court nobody, it doesn't.
