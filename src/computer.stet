@@ -29,7 +29,7 @@ spec fn fills_a_blank(move: Move, own: Plans) -> Bool {
   match move {
     :will(sled, _) => own.heirs_to(sled).is_empty()
     :court(_) => own.courtship is none
-    :job(_) | :enter(..) | :rest | :roll(_) | :seal => true
+    :job(_) | :undo | :enter(..) | :rest | :roll(_) | :seal => true
   }
 }
 

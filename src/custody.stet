@@ -131,7 +131,7 @@ spec fn Game.has_chosen(self, family: Name, move: Move) -> Bool {
   match move {
     :job(:build(name, child)) =>
       @sleds.last() is some(sled) and sled.name == name and sled.keeper == :owner(child, family)
-    :job(_) => true
+    :job(_) | :undo => true
     :enter(sled, rider) => @phase is :workshop(workshop)
       and workshop.racers.last() is some(racer)
       and racer.family == family

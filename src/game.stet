@@ -3,7 +3,7 @@
 // A game moves in steps. In each, the families choose at the same time, and the step is settled
 // when the last of them has chosen. A move that's refused may leave the game half changed, so the
 // caller has to discard it.
-part custody, lookalikes, racing, weddings, wills, workshop
+part custody, lookalikes, racing, undo, weddings, wills, workshop
 
 import random
 import server/store
@@ -38,6 +38,7 @@ pub type Phase = workshop(Workshop) | race(Race) | wills(Succession) | over
 
 pub type Move =
   | job(Job)
+  | undo
   | enter(sled: Name?, rider: Name?)
   | rest
   | roll(count: DiceCount)
@@ -189,6 +190,7 @@ fn Game.make_move(edit self, family: Name, move: Move, edit turn: Turn) -> List<
   if @phase is :over { fail Refusal("the game is over.") }
   match move {
     :job(job) => @do_job(family, job, edit turn)
+    :undo => @undo(family, edit turn)
     :enter(sled, rider) => @enter_race(family, sled, rider, edit turn)
     :rest => @rest(family, edit turn)
     :roll(count) => @choose_dice(family, count)

@@ -728,6 +728,92 @@ test "the computer's plans don't change with the dice that are still to be throw
   expect table.has_news("Birch proposes to {beloved_in(plans)} ")
 }
 
+// ## Taking back a job
+
+const no_job = "you have no job to take back this winter."
+
+// What `families` and `scores` show.
+fn Table.shown(self) -> List<Text> { views.all_families(@game, []) + views.scores(@game) }
+
+fn Table.coins(self, family: Name) -> Int { @game.family(family).coins }
+
+fn Table.score(self, family: Name) -> scoring.Score {
+  scoring.standings(@game).first_where(score => score.family == family) else panic("no score")
+}
+
+test "each `undo` goes one job further back" {
+  var table = Table()
+  (comet, gale, at_first) = (table.new_sled("Alder"), table.heirloom("Alder"), table.shown())
+  table.types("Alder", "swap {comet} {gale} left")
+  table.types("Alder", "mend {comet} left")
+  expect table.coins("Alder") == 2
+
+  table.types("Alder", "undo")
+  expect table.coins("Alder") == 3
+  expect table.game.sled(comet).part(:left) == Part { original_of: gale, wear: 2 }
+
+  table.types("Alder", "undo")
+  expect table.coins("Alder") == 4 and table.shown() == at_first
+  expect table.wear(comet) == [0, 0, 0, 0] and table.wear(gale) == [2, 1, 1, 1]
+  expect table.game.sleds.all(sled => Slot.all.all(slot => sled.is_original(slot)))
+  expect table.refusal("Alder", :undo) == no_job
+}
+
+test "taking back a `replace` brings back the original with its wear, even if it's broken" {
+  var table = Table()
+  comet = table.new_sled("Alder")
+  (wear, points) = each((1, 4), (5, 3))
+  for _ in 0..wear { table.game.sled(comet).knock(:left, 1905) }
+  table.game.sled(comet).record_race("Ada", 1, 1905)
+  table.everyone_plays(:rest)
+  expect table.coins("Alder") == 6 and table.score("Alder").parts == points
+
+  table.types("Alder", "replace {comet} left")
+  expect table.coins("Alder") == 4 and table.score("Alder").parts == 3
+
+  table.types("Alder", "undo")
+  expect table.coins("Alder") == 6 and table.score("Alder").parts == points
+  expect table.game.sled(comet).part(:left) == Part { original_of: comet, wear }
+  expect table.game.sled(comet).story.last_items(2).map(memory => memory.event)
+    == [:replaced(:left), :restored(:left)]
+}
+
+test "each family may take back three jobs a winter, and none from an earlier winter" {
+  var table = Table()
+  gale = table.heirloom("Alder")
+  expect table.refusal("Alder", :undo) == no_job
+  for _ in 0..3 {
+    table.types("Alder", "mend {gale} left")
+    table.types("Alder", "undo")
+  }
+
+  table.types("Alder", "mend {gale} left")
+  expect table.refusal("Alder", :undo) == "you've already taken back 3 jobs this winter."
+  expect table.coins("Alder") == 3
+  table.types("Birch", "mend {table.heirloom("Birch")} left")
+  table.types("Birch", "undo")
+
+  table.everyone_plays(:rest)
+  expect table.refusal("Alder", :undo) == no_job
+  table.types("Alder", "mend {gale} right")
+  table.types("Alder", "undo")
+  expect table.coins("Alder") == 5 and table.wear(gale) == [1, 1, 1, 1]
+}
+
+test "a `build` is final, with the jobs before it, but a later job can be taken back" {
+  var table = Table()
+  for _ in 0..2 { table.everyone_plays(:rest) }
+  gale = table.heirloom("Alder")
+  table.types("Alder", "mend {gale} left")
+  table.types("Alder", "build Zephyr {table.youngest("Alder")}")
+  once_built = table.shown()
+  table.types("Alder", "swap Zephyr {gale} back")
+  table.types("Alder", "undo")
+
+  expect table.refusal("Alder", :undo) == "your last job built Zephyr, and a sled can't be unbuilt."
+  expect table.shown() == once_built
+}
+
 // ## Whole games, played at random
 
 fn pick<T: Copy>(edit luck: random.Rng, choices: [T]) -> T {
@@ -779,7 +865,7 @@ fn expect_rivals_told_nothing(before: Game, after: Table, family: Name, move: Mo
       decoy.game.set_away([family], false, edit decoy.turn)
     }
     :roll(count) => decoy.play(family, :roll(count % 4 + 1))
-    :job(_) | :enter(..) | :rest | :seal => return
+    :job(_) | :undo | :enter(..) | :rest | :seal => return
   }
 
   expect after.turn.news == decoy.turn.news

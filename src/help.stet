@@ -24,6 +24,7 @@ pub const commands = """
     swap SLED SLED PART   trade a part between your sleds (1 coin)
     fetch SLED CHILD      give a child a sled from your attic
     build NAME CHILD      give a child a new sled (6 coins)
+    undo                  take back your last job, but not a build (3 a winter)
     race [SLED [CHILD]]   go to the hill, by default with your least worn sled
     rest                  sit this winter out
   On the hill:

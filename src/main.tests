@@ -657,3 +657,117 @@ fn children_to_come(shown: Str, family: Str) -> List<Text> {
     .filter_map(line => line.cut(',').0.cut_text(" will have ").1)
     .flat_map(names => names.split_text(" and ").map(name => "{name}"))
 }
+
+// ## Taking back a job
+
+const taken_back = "The Alder family takes back its last job.\n"
+const no_job = "Sorry, you have no job to take back this winter.\n"
+
+// The family mends the left runner of the sled in its attic, and all three read the news.
+fn mend_heirloom(family: Str) {
+  row = send(family, "look").lines().first_where(line => line.contains("(in the attic)"))
+  sled = row?.words().first() else panic("no sled")
+  expect send(family, "mend {sled} left").starts_with("You have 3 coins left.\n")
+  for listener in trio { _ = receive(listener) }
+}
+
+test "`undo` takes back a job once, and the table hears only of the one that's accepted" {
+  with_server(() => {
+    _ = start_game()
+    expect send("alder", "look").ends_with(" build or undo.\n")
+    expect send("alder", "help").contains("\n  undo ")
+    at_first = send("alder", "families")
+    mend_heirloom("alder")
+    expect send("alder", "undo 2") == "Sorry, that one goes: undo\n"
+    expect send("alder", "undo") == "You have 4 coins left.\n{taken_back}"
+    expect send("alder", "undo") == no_job
+    for rival in trio[1..] { expect receive(rival) == taken_back }
+    expect send("alder", "families") == at_first
+  })
+}
+
+test "after a restart, each family can take back its own job, and no other" {
+  with_server(() => {
+    keys = start_game()
+    at_first = send("alder", "families")
+    for family in ["alder", "birch"] { mend_heirloom(family) }
+    birch_mended = send("birch", "look")
+    power_loss()
+    start([])
+
+    for at, family in trio { _ = send("{family} again", keys[at].resume_line) }
+    expect send("cedar again", "undo") == no_job
+    expect send("alder again", "undo") == "You have 4 coins left.\n{taken_back}"
+    expect send("birch again", "look") == taken_back + birch_mended
+    expect send("birch again", "undo").starts_with("You have 4 coins left.\n")
+    expect send("birch again", "families") == at_first
+  })
+}
+
+test "`undo` is only for a family that's still in the workshop" {
+  with_server(() => {
+    _ = seat(["dahl"])
+    expect send("dahl", "undo") == "Sorry, the game hasn't started.\n"
+
+    _ = start_game()
+    mend_heirloom("alder")
+    _ = send("alder", each("race", "rest"))
+    expect send("alder", "undo") == "Sorry, you've already left the workshop.\n"
+
+    elsewhere = "Sorry, that's for the workshop, before a race.\n"
+    _ = trio_sends("race")
+    expect send("alder", "undo") == elsewhere
+    for line in ["roll 1", "roll 1", "roll 1", "rest"] { _ = trio_sends(line) }
+    expect trio_sends("rest").contains("\n> will") and send("alder", "undo") == elsewhere
+
+    for _ in 0..3 {
+      for line in ["seal", "rest", "rest", "rest"] { _ = trio_sends(line) }
+    }
+
+    expect send("alder", "undo") == "Sorry, the game is over.\n"
+  })
+}
+
+test "an `undo` that's accepted ends autoplay, and one that's refused doesn't" {
+  with_server(() => {
+    _ = start_game()
+    mend_heirloom("alder")
+    _ = send("cedar", "rest")
+    _ = send("alder", "autoplay")
+    news = "The Alder family is back.\n{taken_back}"
+    expect send("alder", "undo") == "You have 4 coins left.\n{news}"
+    expect receive("birch").ends_with(news)
+    expect send("cedar", "look").ends_with("Waiting for Alder, Birch.\n")
+
+    _ = send("alder", "autoplay")
+    expect send("alder", "undo") == no_job
+    expect send("birch", "rest").contains("The Alder family brings ")
+  })
+}
+
+test "a family that has left can resume, and its `undo` brings it back" {
+  with_server(() => {
+    keys = start_game()
+    mend_heirloom("alder")
+    _ = send("alder", "leave")
+    _ = send("alder", keys[0].resume_line)
+    expect send("alder", "undo")
+      == "You have 4 coins left.\nThe Alder family is back.\n{taken_back}"
+  })
+}
+
+test "when a rival and two of my connections type `undo` at once, each job is refunded once" {
+  with_server(() => {
+    keys = start_game()
+    at_first = send("cedar", "families")
+    for family in ["alder", "birch"] { mend_heirloom(family) }
+    _ = send("phone", keys[0].resume_line)
+    replies = simulate(only: [], () => {
+      tasks.map(["alder", "phone", "birch"], connection => send(connection, "undo"))
+    })
+
+    expect replies.count(reply => reply.contains("You have 4 coins left.")) == 2
+    expect replies[..2].count(reply => reply.contains(no_job)) == 1
+    expect receive("cedar").count(" takes back ") == 2 and send("cedar", "families") == at_first
+  })
+}

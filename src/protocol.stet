@@ -64,6 +64,7 @@ fn parse_move(words: [Str]) -> Move {
       :job(:swap(names.parse(first), names.parse(second), parse_slot(slot)))
     ["build", sled, child] => :job(:build(names.parse(sled), names.parse(child)))
     ["fetch", sled, child] => :job(:fetch(names.parse(sled), names.parse(child)))
+    ["undo"] => :undo
     ["race"] => :enter(none, none)
     ["race", sled] => :enter(names.parse(sled), none)
     ["race", sled, child] => :enter(names.parse(sled), names.parse(child))

@@ -70,6 +70,7 @@ fn lines_for_move(move: Move) -> List<Text> {
     :job(:swap(first, second, slot)) => ["swap {first} {second} {slot.name}"]
     :job(:build(sled, child)) => ["build {sled} {child}"]
     :job(:fetch(sled, child)) => ["fetch {sled} {child}"]
+    :undo => ["undo"]
     :enter(none, none) => ["race"]
     :enter(some(sled), none) => ["race {sled}"]
     :enter(some(sled), some(child)) => ["race {sled} {child}"]
@@ -92,6 +93,7 @@ fn moves_naming(first: Name, second: Name, heirs: [Name]) -> List<Move> {
   var moves: List<Move> = [
     :job(:build(first, second)),
     :job(:fetch(first, second)),
+    :undo,
     :enter(none, none),
     :enter(first, none),
     :enter(first, second),

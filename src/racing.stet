@@ -2,7 +2,12 @@
 part of game
 
 // The time before a race. `ready` has the families that have entered, or chosen to rest.
-pub data Workshop { hill: Hill, ready: List<Name> = [], racers: List<Racer> = [] }
+pub data Workshop {
+  hill: Hill,
+  ready: List<Name> = [],
+  racers: List<Racer> = [],
+  ledgers: Map<Name, Ledger> = Map(),  // By family.
+}
 
 pub data Race { hill: Hill, stretch: Size = 0, racers: List<Racer> }
 

@@ -62,7 +62,7 @@ pub fn Referee.note(edit self, family: Name, move: Move) {
     :roll(count) => @riders[family].dice = count
     :court(some(courtship)) => @courtships[family] = courtship
     :court(none) => _ = @courtships.swap_remove(family)
-    :enter(..) | :rest | :will(..) | :seal => {}
+    :undo | :enter(..) | :rest | :will(..) | :seal => {}
   }
 }
 

@@ -44,6 +44,7 @@ pub type Event =
   | mended(slot: Slot)
   | replaced(slot: Slot)
   | swapped(slot: Slot, other: Name)
+  | restored(slot: Slot)  // A mend or a replacement was taken back.
 
 pub data Memory { year: Int, event: Event }
 
@@ -130,12 +131,20 @@ pub fn Sled.mend(edit self, slot: Slot, year: Int) {
   @story.push(Memory { year, event: :mended(slot) })
 }
 
-// The old part is gone for good.
+// The old part is gone for good, unless the job is taken back.
 pub fn Sled.replace_part(edit self, slot: Slot, year: Int) {
   claim changes_one_part(old self, self, slot, Part { original_of: none, wear: 0 })
 
   @parts[Int(slot)] = Part { original_of: none }
   @story.push(Memory { year, event: :replaced(slot) })
+}
+
+// Takes back a mend or a replacement. `part` is what was in the slot before it.
+pub fn Sled.restore_part(edit self, slot: Slot, part: Part, year: Int) {
+  claim changes_one_part(old self, self, slot, part)
+
+  @parts[Int(slot)] = part
+  @story.push(Memory { year, event: :restored(slot) })
 }
 
 pub fn swap_parts(edit first: Sled, edit second: Sled, slot: Slot, year: Int) {

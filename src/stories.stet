@@ -49,6 +49,7 @@ fn describe(event: Event) -> Text {
     :mended(slot) => "Its {slot.title} was mended"
     :replaced(slot) => "It was given a new {slot.title}"
     :swapped(slot, other) => "It traded {slot.title}s with {other}"
+    :restored(slot) => "On second thoughts, its {slot.title} was put back as it had been"
   }
 }
 

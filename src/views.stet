@@ -34,7 +34,7 @@ pub fn waiting_line(game: Game) -> Text { "Waiting for {game.awaited().join(", "
 fn question(game: Game) -> Text {
   match game.phase {
     :workshop(_) =>
-      "> race [SLED [CHILD]], or rest. First you may mend, replace, swap, fetch or build."
+      "> race [SLED [CHILD]], or rest. First you may mend, replace, swap, fetch, build or undo."
     :race(_) => "> roll 1, 2, 3 or 4."
     :wills(_) => "> will SLED HEIR [HEIR ...], and court PARENT [COINS]. Then seal."
     :over => panic("nobody has to choose once the game is over")

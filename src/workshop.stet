@@ -8,7 +8,7 @@ pub type Job =
   | build(sled: Name, child: Name)
   | fetch(sled: Name, child: Name)
 
-// A job that can be repeated has a price, and that's what limits the length of a sled's story.
+// A job that can be repeated has a price. That and `max_undos` limit the length of a sled's story.
 pub fn Job.price(self) -> Size {
   match self {
     :mend(..) | :swap(..) => 1
@@ -64,7 +64,8 @@ fn Game.do_job(edit self, family: Name, job: Job, edit turn: Turn) -> List<Text>
   // A job never ends a step, since the family has yet to say whether it will race.
   claim if succeeds { @must_choose(family) }
 
-  _ = @workshop_for(family)
+  var workshop = @workshop_for(family)
+  receipt = @receipt_for(family, job)
   deed = match job {
     :mend(sled, slot) => @mend(family, sled, slot)
     :replace(sled, slot) => @replace(family, sled, slot)
@@ -74,9 +75,13 @@ fn Game.do_job(edit self, family: Name, job: Job, edit turn: Turn) -> List<Text>
   }
 
   @family(family).pay(job.price())
+  workshop.ledgers.get_or_insert(family, Ledger {}).receipts.push(receipt)
+  @phase = :workshop(workshop)
   turn.announce("The {family} family {deed}.")
-  ["You have {coins_text(@family(family).coins)} left."]
+  [@family(family).coins_left_text()]
 }
+
+fn Family.coins_left_text(self) -> Text { "You have {coins_text(@coins)} left." }
 
 fn Family.pay(edit self, price: Size) {
   claim succeeds == (price <= old @coins)
