@@ -778,6 +778,20 @@ test "taking back a `replace` brings back the original with its wear, even if it
     == [:replaced(:left), :restored(:left)]
 }
 
+test "taking back a `fetch` takes back its point, and the sled can be fetched again" {
+  var table = Table()
+  (gale, at_first) = (table.heirloom("Alder"), table.shown())
+  children = table.game.riders_of("Alder").map(child => child.name)
+  for line in ["fetch {gale} {children[0]}", "mend {gale} left"] { table.types("Alder", line) }
+  for _ in 0..2 { table.types("Alder", "undo") }
+  expect table.shown() == at_first and table.score("Alder").history == 2
+
+  table.types("Alder", "fetch {gale} {children[each(0, 1)]}")
+  expect table.score("Alder").history == 3
+  table.types("Alder", "undo")
+  expect table.shown() == at_first
+}
+
 test "each family may take back three jobs a winter, and none from an earlier winter" {
   var table = Table()
   gale = table.heirloom("Alder")

@@ -86,7 +86,8 @@ pub const rules = """
 
   SCORING  Each sled that you have at the end scores 1 for every owner it's had,
   and 1 more each time it passed from parent to child. Each of its original,
-  unbroken parts scores 1 for every generation in which the sled raced.
+  unbroken parts scores 1 for every generation in which the sled raced. A
+  `fetch` that you `undo` scores nothing.
 
   THE COMPUTER  A game takes three to five families. If you're alone, or short of
   players, `invite FAMILY` seats one that the computer plays. It follows the same

@@ -20,6 +20,21 @@ pub fn owners(sled: Sled) -> List<Name> {
   found
 }
 
+// Who was given the sled each time, in order, but for any fetch that was taken back. The sled
+// remembers that child too, but they don't score.
+fn lasting_owners(sled: Sled) -> List<Name> {
+  var found = List<Name>()
+  for memory in sled.story {
+    match memory.event {
+      :passed(:owner(name, _), _) => found.push(name)
+      :passed(_, :put_back) => _ = found.pop()
+      else => {}
+    }
+  }
+
+  found
+}
+
 pub data Appraisal { owners: Int, from_parents: Int, originals: Int, generations_raced: Int }
 
 pub fn appraise(sled: Sled) -> Appraisal {
@@ -28,7 +43,7 @@ pub fn appraise(sled: Sled) -> Appraisal {
 
   races = sled.story.filter(memory => memory.event is :raced(..))
   Appraisal {
-    owners: owners(sled).size,
+    owners: Set.of(lasting_owners(sled)).size,
     from_parents: sled.story.count(memory => {
       memory.event is :passed(_, :by_will(true) | :by_kinship(true))
     }),

@@ -36,6 +36,7 @@ pub type Passage =
   | by_marriage(spouse: Name)
   | put_away
   | fetched
+  | put_back  // A fetch was taken back.
 
 pub type Event =
   | passed(to: Keeper, how: Passage)

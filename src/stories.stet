@@ -68,6 +68,7 @@ fn describe_passage(keeper: Keeper, how: Passage) -> Text {
     :by_marriage(spouse) => "Carried off by its owner, who married {spouse} and became {who}"
     :put_away => "Put away in {who}"
     :fetched => "Found under the dust by {who}"
+    :put_back => "Put straight back in {who}, so finding it scores nothing"
   }
 }
 

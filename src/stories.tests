@@ -33,3 +33,28 @@ test "a sled's story has every owner, and adds up its points" {
     Parts 4: 2 original and whole, times 2 generations of racing.
     """
 }
+
+test "a story keeps the jobs that were taken back, and an owner who doesn't score" {
+  var sled = Sled("Gale", :owner("Ada", "Alder"), 1875)
+  sled.knock(:left, 1880)
+  sled.pass_to(:attic("Alder"), :put_away, 1881)
+  worn = sled.part(:left)
+  sled.pass_to(:owner("Bo", "Alder"), :fetched, 1905)
+  sled.mend(:left, 1905)
+  sled.restore_part(:left, worn, 1905)
+  sled.pass_to(:attic("Alder"), :put_back, 1905)
+  sled.pass_to(:owner("Carl", "Alder"), :fetched, 1905)
+
+  expect tell(sled)[2..].join("\n") == """
+    1875  Built for Ada Alder.
+    1881  Put away in the Alder attic.
+    1905  Found under the dust by Bo Alder.
+          Its left runner was mended.
+          On second thoughts, its left runner was put back as it had been.
+          Put straight back in the Alder attic, so finding it scores nothing.
+          Found under the dust by Carl Alder.
+    It remembers Ada, Bo, Carl.
+    History 2: 2 owners, and 0 from parent to child.
+    Parts 0: 4 original and whole, times 0 generations of racing.
+    """
+}

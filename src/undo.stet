@@ -25,7 +25,10 @@ fn Game.undo(edit self, family: Name, edit turn: Turn) -> List<Text> {
       @sleds[at].restore_part(slot, part, @year)
     }
     :swap(first, second, slot) => _ = @swap(family, first, second, slot)
-    :fetch(sled, _) => fail Refusal("{sled} has been fetched, and that can't be taken back.")
+    :fetch(sled, _) => {
+      at = @own_sled(family, sled)
+      @sleds[at].pass_to(:attic(family), :put_back, @year)
+    }
     // No sled is ever lost, and nor is its story.
     :build(sled, _) => fail Refusal("your last job built {sled}, and a sled can't be unbuilt.")
   }
