@@ -843,13 +843,14 @@ fn random_move(game: Game, family: Name, edit luck: random.Rng) -> Move {
   child = pick(edit luck, game.youngsters_of(family) + [pick(edit luck, game.tree.everyone())]).name
 
   match game.phase {
-    :workshop(_) => match luck.below(12) {
+    :workshop(_) => match luck.below(15) {
       0 => :job(:mend(sled, slot))
       1 => :job(:replace(sled, slot))
       2 => :job(:swap(sled, other, slot))
       3 => :job(:build(names.pick(names.for_sleds, _ => false, edit luck), child))
       4 | 5 => :job(:fetch(sled, child))
       6 => :rest
+      7..=9 => :undo
       else => :enter(sled, child)
     }
     :wills(succession) => match luck.below(5) {
@@ -1004,7 +1005,7 @@ fn play_at_random(seed: Int, is_unruly: Bool, has_computer: Bool = false) {
         expect_rivals_untouched(before, after, family)
         expect_rivals_told_nothing(before, table, family, move)
       } else {
-        expect move is not :job(_) | :will(..) | :court(_)
+        expect move is not :job(_) | :undo | :will(..) | :court(_)
       }
     }
 
@@ -1058,4 +1059,32 @@ test "the computer keeps the rules, and plays as the referee expects" {
 test "it does so too when people come and go, and turn autoplay on and off" {
   set_time_limit(120s)
   play_at_random(each(150..195), is_unruly: true, has_computer: true)
+}
+
+// The whole games seldom have a long run of jobs in one winter.
+test "in any run of jobs and undos, just the fair undos are accepted, and none gains anything" (
+  seed: Int,
+) {
+  var table = Table(seed), referee = Referee(table.game, []), luck = random.stream(seed, 1)
+  for _ in 0..2 {
+    table.turn = Turn(luck.next())
+    table.everyone_plays(:rest)
+    for line in table.turn.news { referee.hear(line, table.game) }
+  }
+
+  for _ in 0..120 {
+    family = pick(edit luck, three_families)
+    move = random_move(table.game, family, edit luck)
+    if move is not :job(_) | :undo { continue }
+    before = copy table.game
+    is_accepted = table.refusal(family, move) is none
+    if move is :undo { expect is_accepted == referee.has_undo(family) }
+    if not is_accepted { continue }
+
+    referee.note(family, move)
+    referee.expect_same_books(table.game)
+    referee.expect_same_scores(table.game)
+    expect_rivals_untouched(before, table.game, family)
+    expect audit.keeps_every_story(before, table.game)
+  }
 }

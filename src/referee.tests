@@ -11,14 +11,26 @@ type Entry {
   keeper: Keeper,
   parts: List<Part>,  // Left, right, front and back.
   owners: List<Name>,
+  scoring_owners: List<Name>,  // Leaves out a child whose fetch was taken back.
   from_parents: Int = 0,
   generations_raced: Set<Int> = Set(),
 }
 
 fn Entry.new(name: Name, owner: Name, family: Name) -> Entry {
   parts = List.filled(4, Part { original_of: name })
-  Entry { keeper: :owner(owner, family), parts, owners: [owner] }
+  Entry { keeper: :owner(owner, family), parts, owners: [owner], scoring_owners: [owner] }
 }
+
+fn Entry.add_owner(edit self, owner: Name) {
+  @owners.push_unique(owner)
+  @scoring_owners.push_unique(owner)
+}
+
+// The books as they were before one of a family's jobs.
+type Page { coins: Int, sleds: Map<Name, Entry> }
+
+// What a family can still go back to this winter.
+type Undoable { pages: List<Page> = [], undos_left: Int = 3 }
 
 type Rider { sled: Name, age: Int, yards: Int = 0, dice: Int? = none }
 
@@ -30,6 +42,7 @@ pub type Referee {
   terrain: Terrain = :meadow,
   riders: Map<Name, Rider> = Map(),          // By family.
   courtships: Map<Name, Courtship> = Map(),  // By family.
+  undoable: Map<Name, Undoable> = Map(),     // By family.
   autoplayed: Set<Name>,
 }
 
@@ -45,6 +58,7 @@ pub fn Referee.new(game: Game, computers: [Name]) -> Referee {
       keeper: :attic(family),
       parts: [2, 1, 1, 1].map(wear => Part { original_of: heirloom.name, wear }),
       owners: eldest.parents,
+      scoring_owners: eldest.parents,
     }
 
     referee.sleds[newer.name] = Entry(newer.name, eldest.name, family)
@@ -58,11 +72,33 @@ pub fn Referee.new(game: Game, computers: [Name]) -> Referee {
 // Notes a move that the game has accepted.
 pub fn Referee.note(edit self, family: Name, move: Move) {
   match move {
-    :job(job) => @note_job(family, job)
+    :job(job) => {
+      page = Page { coins: @coins[family], sleds: @sleds }
+      edit pages = @undoable.get_or_insert(family, Undoable {}).pages
+      if job is :build(..) { pages.clear() } else { pages.push(page) }
+      @note_job(family, job)
+    }
+    :undo => @turn_back(family)
     :roll(count) => @riders[family].dice = count
     :court(some(courtship)) => @courtships[family] = courtship
     :court(none) => _ = @courtships.swap_remove(family)
-    :undo | :enter(..) | :rest | :will(..) | :seal => {}
+    :enter(..) | :rest | :will(..) | :seal => {}
+  }
+}
+
+pub fn Referee.has_undo(self, family: Name) -> Bool {
+  @undoable.get(family) is some(own) and own.undos_left > 0 and not own.pages.is_empty()
+}
+
+fn Referee.turn_back(edit self, family: Name) {
+  expect @has_undo(family)
+  @undoable[family].undos_left -= 1
+  page = @undoable[family].pages.pop() else panic("it has a page")
+  @coins[family] = page.coins
+  for name, edit entry in @sleds {
+    if entry.keeper.family() == family {
+      entry = Entry { ..page.sleds[name], owners: entry.owners }
+    }
   }
 }
 
@@ -88,7 +124,7 @@ fn Referee.note_job(edit self, family: Name, job: Job) {
     }
     :fetch(sled, child) => {
       @sleds[sled].keeper = :owner(child, family)
-      @sleds[sled].owners.push_unique(child)
+      @sleds[sled].add_owner(child)
     }
   }
 }
@@ -102,6 +138,7 @@ pub fn Referee.hear(edit self, line: Str, game: Game) {
   match line.replace(",", "").replace(":", "").replace(".", "").words().list()[..] {
     ["===", "Winter", ..] => {
       @winters += 1
+      @undoable.clear()
       for family in game.family_names() { @coins[family] += 2 }
     }
     ["The", "computer", "plays", "for", "the", family, _] =>
@@ -246,8 +283,8 @@ fn Referee.note_heirs(edit self, game: Game) {
   for name, edit entry in @sleds {
     keeper = game.sled(name).keeper
     if entry.keeper is :owner(owner, _) and keeper is :owner(heir, _) {
-      entry.owners.push_unique(heir)
       if game.tree.person(heir).parents.has(owner) { entry.from_parents += 1 }
+      entry.add_owner(heir)
     }
 
     entry.keeper = keeper
@@ -276,7 +313,7 @@ fn Referee.score(self, family: Name) -> List<Int> {
   var history = 0, parts = 0
   for name, entry in @sleds {
     if entry.keeper.family() != family { continue }
-    history += entry.owners.size + entry.from_parents
+    history += entry.scoring_owners.size + entry.from_parents
     for part in entry.parts {
       if part.original_of == name and part.wear < 5 { parts += entry.generations_raced.size }
     }
