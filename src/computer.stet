@@ -12,7 +12,7 @@ const max_spill_percent = 20
 
 // All of the family's moves in this step, in order. The last is its final choice.
 pub fn moves(game: Game, family: Name, lots: random.Rng) -> List<Move> {
-  claim every move in result { move is not :job(:build(..)) }
+  claim every move in result { move is not :job(:build(..)) | :undo }
   claim every move in result { fills_a_blank(move, game.plans_of(family)) }
 
   match game.phase {

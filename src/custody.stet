@@ -78,6 +78,12 @@ spec fn is_fetched(was: Sled, now: Sled) -> Bool {
   was.keeper is :attic(family) and now.keeper.family() == family
 }
 
+// Says that the move is a fetch, or takes one back.
+spec fn Game.uses_attic(self, family: Name, move: Move) -> Bool {
+  move is :job(:fetch(..))
+    or (move is :undo and @ledger_of(family).receipts.last()?.job is some(:fetch(..)))
+}
+
 spec fn has_written_will(earlier: Game, later: Game, name: Name, heirs: [Name]) -> Bool {
   later.step == earlier.step and every sled in later.sleds {
     later.will_for(sled) == if sled.name == name { heirs } else { earlier.will_for(sled) }

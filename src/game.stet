@@ -116,8 +116,8 @@ pub fn Game.play(edit self, family: Name, move: Move, edit turn: Turn) -> List<T
   // The move is made as it was given, even if it's the last that the step was waiting for.
   claim if succeeds { Game.make_move(_, family, move) returned _ }
 
-  // Apart from being fetched from the attic, a sled changes hands only as its will is read.
-  claim if succeeds and (old self).is_in_order() and move is not :job(:fetch(..)) {
+  // Apart from a fetch and its undoing, a sled changes hands only as its will is read.
+  claim if succeeds and (old self).is_in_order() and not (old self).uses_attic(family, move) {
     follows_wills(old self, self)
   }
 
@@ -146,6 +146,11 @@ pub fn Game.play(edit self, family: Name, move: Move, edit turn: Turn) -> List<T
     has_done_job(old self, self, job)
   }
 
+  // An undo changes just what its job did, and never ends a step.
+  claim if succeeds and move is :undo {
+    @step == old @step and has_undone_job(old self, self, family)
+  }
+
   // A move ends its own family's autoplay, and no other's.
   claim if succeeds and (old self).is_in_order() {
     every at, was in old @families {
@@ -156,11 +161,11 @@ pub fn Game.play(edit self, family: Name, move: Move, edit turn: Turn) -> List<T
   @family(family).mark_away(false, edit turn)
   reply = @make_move(family, move, edit turn)
   prove carries_on(old self, self) and @step == old @step
-  prove if move is not :job(:fetch(..)) { has_same_keepers(old self, self) }
-  prove if move is not :job(_) { @sleds == old @sleds }
+  prove if not (old self).uses_attic(family, move) { has_same_keepers(old self, self) }
+  prove if move is not :job(_) | :undo { @sleds == old @sleds }
   prove (@phase is :wills(_)) == (old @phase is :wills(_))
   prove if move is not :will(..) { keeps_wills(old self, self) }
-  prove if move is :will(..) | :job(_) { @awaited().has(family) }
+  prove if move is :will(..) | :job(_) | :undo { @awaited().has(family) }
   @advance(edit turn)
   reply
 }
@@ -170,11 +175,13 @@ fn Game.make_move(edit self, family: Name, move: Move, edit turn: Turn) -> List<
 
   claim if succeeds { @has_chosen(family, move) }
 
-  // Nobody enters a race for a rival, takes them out of one, or picks up their dice.
+  // Nobody enters a race for a rival, takes them out of one, picks up their dice, or changes what
+  // they can take back.
   claim if succeeds {
     every rival: Name {
       rival == family
         or (@entry_of(rival) == (old self).entry_of(rival)
+          and @ledger_of(rival) == (old self).ledger_of(rival)
           and @must_choose(rival) == (old self).must_choose(rival))
     }
   }
@@ -313,7 +320,7 @@ fn Game.play_for(edit self, family: Name, lots: random.Rng, edit turn: Turn) {
 
 // The reply is dropped, since it would tell of a will or a courtship.
 fn Game.move_for(edit self, family: Name, move: Move, edit turn: Turn) {
-  proved require move is not :job(:build(..))
+  proved require move is not :job(:build(..)) | :undo
   proved require @autoplays(family) or move is :enter(..) | :rest | :roll(_) | :seal
   claim carries_on(old self, self) and has_same_step(old self, self)
   claim only_autoplay_spends(old self, self)
@@ -405,7 +412,7 @@ fn Game.advance(edit self, edit turn: Turn) {
 }
 
 fn Game.open_workshop(edit self, edit turn: Turn) {
-  claim @phase is :workshop(workshop) and workshop.ready.is_empty()
+  claim @phase is :workshop(workshop) and workshop.ready.is_empty() and workshop.ledgers.is_empty()
   claim carries_on(old self, self)
 
   for edit family in @families { family.coins += coins_per_winter }

@@ -15,7 +15,50 @@ fn Game.receipt_for(self, family: Name, job: Job) -> Receipt {
   Receipt { job, old_part: @sleds[@own_sled(family, sled)].part(slot) }
 }
 
+spec fn Game.ledger_of(self, family: Name) -> Ledger {
+  :workshop(workshop) = @phase else return Ledger {}
+  workshop.ledgers.get(family) else Ledger {}
+}
+
+// Says what an undo does to one sled. A sled that its job didn't name stays exactly as it was.
+spec fn shows_undo(was: Sled, now: Sled, receipt: Receipt, before: Game) -> Bool {
+  match receipt.job {
+    :mend(name, slot) | :replace(name, slot) if was.name == name =>
+      receipt.old_part is some(part) and changes_one_part(was, now, slot, part)
+    :swap(..) => shows_job(was, now, receipt.job, before)
+    :fetch(name, _) if was.name == name =>
+      now.parts == was.parts and now.keeper == :attic(was.keeper.family())
+    else => now == was
+  }
+}
+
+spec fn has_undone_job(before: Game, after: Game, family: Name) -> Bool {
+  before.ledger_of(family).receipts.last() is some(receipt)
+    and after.sleds.size == before.sleds.size
+    and if before.has_distinct_sleds() {
+      every at, was in before.sleds { shows_undo(was, after.sleds[at], receipt, before) }
+    }
+}
+
 fn Game.undo(edit self, family: Name, edit turn: Turn) -> List<Text> {
+  claim carries_on(old self, self)
+  claim if succeeds { has_undone_job(old self, self, family) }
+
+  // The latest receipt is used up, and the family gets just its price.
+  claim if succeeds {
+    (old self).ledger_of(family).receipts.last() is some(receipt)
+      and (old self).ledger_of(family).receipts == @ledger_of(family).receipts + [receipt]
+      and @family(family).coins == (old self).family(family).coins + listed_price(receipt.job)
+  }
+
+  // It's one of the family's three, and they have yet to say whether they will race.
+  claim if succeeds {
+    @ledger_of(family).undo_count == (old self).ledger_of(family).undo_count + 1
+      and @ledger_of(family).undo_count <= 3
+      and (old self).must_choose(family)
+      and @must_choose(family)
+  }
+
   var workshop = @workshop_for(family)
   receipt = workshop.ledgers.get_or_insert(family, Ledger {}).take_latest()
   match receipt.job {

@@ -18,6 +18,16 @@ pub fn Job.price(self) -> Size {
   }
 }
 
+// The price that `help` gives.
+spec fn listed_price(job: Job) -> Int {
+  match job {
+    :fetch(..) => 0
+    :mend(..) | :swap(..) => 1
+    :replace(..) => 2
+    :build(..) => 6
+  }
+}
+
 // Says what a job does to one sled. A sled that it doesn't name stays exactly as it was.
 spec fn shows_job(was: Sled, now: Sled, job: Job, before: Game) -> Bool {
   match job {
@@ -49,16 +59,15 @@ fn Game.do_job(edit self, family: Name, job: Job, edit turn: Turn) -> List<Text>
   claim if succeeds and (old self).has_distinct_sleds() { has_done_job(old self, self, job) }
   claim if job is not :fetch(..) { has_same_keepers(old self, self) }
 
-  // The family pays the price that `help` gives.
-  spec price = match job {
-    :fetch(..) => 0
-    :mend(..) | :swap(..) => 1
-    :replace(..) => 2
-    :build(..) => 6
+  claim if succeeds {
+    @family(family).coins == (old self).family(family).coins - listed_price(job)
   }
 
+  // The family gets one receipt, and no more undos.
   claim if succeeds {
-    @family(family).coins == (old self).family(family).coins - price
+    (was, now) = ((old self).ledger_of(family), @ledger_of(family))
+    now.receipts == was.receipts + [(old self).receipt_for(family, job)]
+      and now.undo_count == was.undo_count
   }
 
   // A job never ends a step, since the family has yet to say whether it will race.
