@@ -3,7 +3,7 @@
 // A game moves in steps. In each, the families choose at the same time, and the step is settled
 // when the last of them has chosen. A move that's refused may leave the game half changed, so the
 // caller has to discard it.
-part custody, lookalikes, racing, undo, weddings, wills, workshop
+part custody, lookalikes, racing, reversal, undo, weddings, wills, workshop
 
 import random
 import server/store
@@ -13,7 +13,8 @@ import ./inheritance
 import ./names { Name }
 import ./people { Person, Tree }
 import ./refusal { Refusal }
-import ./sleds { changes_one_part, Keeper, Part, Passage, Sled, Slot }
+import ./scoring { merits, Merits }
+import ./sleds { changes_one_part, has_same_parts, Keeper, Part, Passage, Sled, Slot }
 import ./turn { Turn }
 
 pub const min_families = 3

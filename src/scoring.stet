@@ -1,7 +1,7 @@
 // What sleds and families are worth. A sled counts for whichever family has it, even in the attic.
 import ./game { Game, generation_of }
 import ./names { Name }
-import ./sleds { Sled, Slot }
+import ./sleds { Memory, Sled, Slot }
 
 // Everyone who has owned the sled, in order. Marrying doesn't make someone a new owner.
 pub fn owners(sled: Sled) -> List<Name> {
@@ -23,8 +23,12 @@ pub fn owners(sled: Sled) -> List<Name> {
 // Who was given the sled each time, in order, but for any fetch that was taken back. The sled
 // remembers that child too, but they don't score.
 fn lasting_owners(sled: Sled) -> List<Name> {
+  claim result == lasting_owners_in(sled.story)
+
   var found = List<Name>()
-  for memory in sled.story {
+  for done, memory in sled.story {
+    invariant found == lasting_owners_in(sled.story[..done])
+
     match memory.event {
       :passed(:owner(name, _), _) => found.push(name)
       :passed(_, :put_back) => _ = found.pop()
@@ -33,6 +37,16 @@ fn lasting_owners(sled: Sled) -> List<Name> {
   }
 
   found
+}
+
+spec fn lasting_owners_in(story: [Memory]) -> [Name] {
+  latest = story.last() else return []
+  earlier = lasting_owners_in(story[..story.size - 1])
+  match latest.event {
+    :passed(:owner(name, _), _) => earlier + [name]
+    :passed(_, :put_back) => earlier[..max(earlier.size - 1, 0)]
+    else => earlier
+  }
 }
 
 pub data Appraisal { owners: Int, from_parents: Int, originals: Int, generations_raced: Int }
@@ -50,6 +64,26 @@ pub fn appraise(sled: Sled) -> Appraisal {
     originals: Slot.all.count(slot => sled.is_original(slot) and not sled.part(slot).is_broken()),
     generations_raced: Set.of(races.map(memory => generation_of(memory.year))).size,
   }
+}
+
+// All that scores in a sled's story.
+pub spec data Merits { owners: [Name], races: [Memory], from_parents: Int }
+
+pub spec fn merits(sled: Sled) -> Merits {
+  Merits {
+    owners: lasting_owners_in(sled.story),
+    races: sled.story.filter(memory => memory.event is :raced(..)),
+    from_parents: sled.story.count(memory => {
+      memory.event is :passed(_, :by_will(true) | :by_kinship(true))
+    }),
+  }
+}
+
+pub proof fn same_merits_score_the_same(first: Sled, second: Sled) {
+  require first.name == second.name, sleds.has_same_parts(first, second)
+  require merits(first) == merits(second)
+
+  claim appraise(first) == appraise(second)
 }
 
 pub fn Appraisal.history_points(self) -> Int { @owners + @from_parents }

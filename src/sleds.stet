@@ -75,6 +75,10 @@ pub spec fn changes_one_part(earlier: Sled, later: Sled, slot: Slot, part: Part)
   }
 }
 
+pub spec fn has_same_parts(first: Sled, second: Sled) -> Bool {
+  every slot: Slot { first.part(slot) == second.part(slot) }
+}
+
 pub fn Sled.new(name: Name, keeper: Keeper, year: Int) -> Sled {
   claim result.name == name and result.keeper == keeper
   claim every slot: Slot { result.part(slot) == Part { original_of: name, wear: 0 } }

@@ -27,7 +27,7 @@ spec fn shows_undo(was: Sled, now: Sled, receipt: Receipt, before: Game) -> Bool
       receipt.old_part is some(part) and changes_one_part(was, now, slot, part)
     :swap(..) => shows_job(was, now, receipt.job, before)
     :fetch(name, _) if was.name == name =>
-      now.parts == was.parts and now.keeper == :attic(was.keeper.family())
+      now.name == name and now.parts == was.parts and now.keeper == :attic(was.keeper.family())
     else => now == was
   }
 }
@@ -43,6 +43,7 @@ spec fn has_undone_job(before: Game, after: Game, family: Name) -> Bool {
 fn Game.undo(edit self, family: Name, edit turn: Turn) -> List<Text> {
   claim carries_on(old self, self)
   claim if succeeds { has_undone_job(old self, self, family) }
+  claim if succeeds and (old self).has_distinct_sleds() { is_after_undo(old self, self, family) }
 
   // The latest receipt is used up, and the family gets just its price.
   claim if succeeds {
@@ -62,16 +63,10 @@ fn Game.undo(edit self, family: Name, edit turn: Turn) -> List<Text> {
   var workshop = @workshop_for(family)
   receipt = workshop.ledgers.get_or_insert(family, Ledger {}).take_latest()
   match receipt.job {
-    :mend(sled, slot) | :replace(sled, slot) => {
-      part = receipt.old_part else panic("a repair's receipt has the old part")
-      at = @own_sled(family, sled)
-      @sleds[at].restore_part(slot, part, @year)
-    }
+    :mend(sled, slot) | :replace(sled, slot) =>
+      @restore(family, sled, slot, receipt.old_part else panic("a repair's receipt has a part"))
     :swap(first, second, slot) => _ = @swap(family, first, second, slot)
-    :fetch(sled, _) => {
-      at = @own_sled(family, sled)
-      @sleds[at].pass_to(:attic(family), :put_back, @year)
-    }
+    :fetch(sled, _) => @put_back(family, sled)
     // No sled is ever lost, and nor is its story.
     :build(sled, _) => fail Refusal("your last job built {sled}, and a sled can't be unbuilt.")
   }
@@ -80,6 +75,18 @@ fn Game.undo(edit self, family: Name, edit turn: Turn) -> List<Text> {
   @phase = :workshop(workshop)
   turn.announce("The {family} family takes back its last job.")
   [@family(family).coins_left_text()]
+}
+
+fn Game.restore(edit self, family: Name, name: Name, slot: Slot, part: Part) {
+  claim has_same_merits(old self, self)
+
+  at = @own_sled(family, name)
+  @sleds[at].restore_part(slot, part, @year)
+}
+
+fn Game.put_back(edit self, family: Name, name: Name) {
+  at = @own_sled(family, name)
+  @sleds[at].pass_to(:attic(family), :put_back, @year)
 }
 
 fn Ledger.take_latest(edit self) -> Receipt {

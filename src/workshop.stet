@@ -56,11 +56,18 @@ spec fn has_done_job(before: Game, after: Game, job: Job) -> Bool {
 
 fn Game.do_job(edit self, family: Name, job: Job, edit turn: Turn) -> List<Text> {
   claim carries_on(old self, self)
-  claim if succeeds and (old self).has_distinct_sleds() { has_done_job(old self, self, job) }
+  claim if succeeds and (old self).has_distinct_sleds() { has_done_job(old self, self, job) } by {
+    cases job
+  }
+
   claim if job is not :fetch(..) { has_same_keepers(old self, self) }
 
   claim if succeeds {
     @family(family).coins == (old self).family(family).coins - listed_price(job)
+  }
+
+  claim if succeeds and (old self).has_distinct_sleds() {
+    is_after_job(old self, self, family, job)
   }
 
   // The family gets one receipt, and no more undos.
@@ -108,6 +115,8 @@ pub fn coins_text(coins: Int) -> Text { coins.with_noun("coin", "coins") }
 // Each of these returns what was done, for the news.
 
 fn Game.mend(edit self, family: Name, name: Name, slot: Slot) -> Text {
+  claim has_same_merits(old self, self)
+
   at = @own_sled(family, name)
   part = @sleds[at].part(slot)
   if part.wear == 0 { fail Refusal("{name}'s {slot.title} isn't worn.") }
@@ -120,6 +129,8 @@ fn Game.mend(edit self, family: Name, name: Name, slot: Slot) -> Text {
 }
 
 fn Game.replace(edit self, family: Name, name: Name, slot: Slot) -> Text {
+  claim has_same_merits(old self, self)
+
   at = @own_sled(family, name)
   if @sleds[at].part(slot).wear == 0 { fail Refusal("{name}'s {slot.title} isn't worn.") }
   @sleds[at].replace_part(slot, @year)
@@ -127,6 +138,11 @@ fn Game.replace(edit self, family: Name, name: Name, slot: Slot) -> Text {
 }
 
 fn Game.swap(edit self, family: Name, first: Name, second: Name, slot: Slot) -> Text {
+  claim has_same_merits(old self, self)
+  claim if succeeds and (old self).has_distinct_sleds() {
+    has_done_job(old self, self, :swap(first, second, slot))
+  }
+
   (first_at, second_at) = (@own_sled(family, first), @own_sled(family, second))
   if first_at == second_at { fail Refusal("a swap takes two different sleds.") }
   year = @year
@@ -142,6 +158,12 @@ fn Game.build(edit self, family: Name, name: Name, child: Name) -> Text {
 }
 
 fn Game.fetch(edit self, family: Name, name: Name, child: Name) -> Text {
+  claim if succeeds and (old self).has_distinct_sleds() {
+    every at, was in old @sleds {
+      merits(@sleds[at]) == merits_after_job(was, :fetch(name, child))
+    }
+  }
+
   at = @own_sled(family, name)
   if @sleds[at].owner() is some(owner) {
     fail Refusal("{name} isn't in the attic. It's {owner}'s.")
