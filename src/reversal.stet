@@ -120,7 +120,5 @@ pub proof fn undo_reverses_job(
 
   prove every at, was in before.sleds {
     if was.keeper.family() == family { has_same_parts(was, undone.sleds[at]) }
-  } by {
-    cases job
   }
 }

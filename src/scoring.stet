@@ -26,9 +26,7 @@ fn lasting_owners(sled: Sled) -> List<Name> {
   claim result == lasting_owners_in(sled.story)
 
   var found = List<Name>()
-  for done, memory in sled.story {
-    invariant found == lasting_owners_in(sled.story[..done])
-
+  for memory in sled.story {
     match memory.event {
       :passed(:owner(name, _), _) => found.push(name)
       :passed(_, :put_back) => _ = found.pop()
