@@ -29,17 +29,23 @@ Everyone chooses at the same time. A line that starts with `>` asks for your cho
 | When | Type, for example | To |
 |-|-|-|
 | Before a race | `mend Comet left`, `swap Comet Gale back` | spend coins on your sleds |
+| | `undo` | take back your last job, and get its price back |
 | | `race` | take your least worn sled to the hill |
 | On each of its three stretches | `roll 3` | throw three dice, and spill if they beat the hill's limit |
 | After every third winter but the last | `will Comet Finn Greta` | name the sled's heirs, in order |
 | | `court Ada 2` | propose to a rival's Ada, with a gift of two coins |
 | | `seal` | make your plans final |
 
+Until you `race` or `rest`, each `undo` goes one job further back, up to three a winter. No sled is
+ever lost, so it can't take back a `build`, or reach past one. A sled's story keeps a job that you
+took back, but scores nothing for it.
+
 Races win ribbons. A sled scores for its owners. It also scores for the original parts that it ends
 with, once for each generation in which it raced. If someone stops answering, `hurry` warns them. A
 minute later, another `hurry` lets the game go on without them. The warning lapses after five
 minutes. To have the computer play your family while you watch or step out, type `autoplay`. That
-lasts until you type `back` or make a move.
+lasts until you type `back` or make a move. `court nobody` only withdraws a courtship, so the
+computer may still court for you. To prevent that, `seal` first.
 
 ## What's proved
 
@@ -47,8 +53,8 @@ lasts until you type `back` or make a move.
   that generation, even if its owner has married. It ends up with the first heir who is small enough
   to ride, in that heir's family. If there's none, it goes to the nearest young relative: the elder
   in a tie, and then the first in the family tree. Failing that, it goes to its owner's attic. At
-  other times a sled changes hands only by `fetch`. How closely two people are related is only
-  tested, and so is that a sled follows a will that the computer wrote.
+  other times a sled changes hands only by `fetch`, or by its `undo`. How closely two people are
+  related is only tested, and so is that a sled follows a will that the computer wrote.
 - **One place for each sled.** After any command, every sled has exactly one owner or sits in one
   attic. None is lost or doubled, until its table is abandoned. Whoever has a sled is in its story,
   and nothing there is ever changed or dropped. Printing the story is only tested.
@@ -57,6 +63,12 @@ lasts until you type `back` or make a move.
   other part of any sled. An inherited sled keeps its parts as they were. A ride wears only the
   racer's sled, by the fives and sixes of one throw. That it's the throw you chose and were shown,
   and that a race is just those rides, is only tested.
+- **Taking back a job.** An accepted `undo` gives back just the price of your latest job that still
+  stands, and that job then no longer stands. If your family is as that job left it, you end up with
+  the coins, ribbons and sleds that you had before it, each with the same keeper, parts and points.
+  Nothing of a rival's changes, including what they can take back. You get three at most in each
+  workshop, and none once you've left it. The computer never uses it. These proofs cover one job and
+  its `undo` at a time. Whole runs of them are only tested, and so is what you're told.
 - **Secrecy.** Until the wills are read, nothing that a room tells you depends on a rival's will or
   courtship. That covers `look`, `families`, `scores` and `story`, the reply or refusal to each of a
   seated player's commands, the news, and the recap on `resume`. You can tell only who has sealed,
@@ -111,6 +123,7 @@ power cut. The tests play 195 whole games at random, 105 of them with families w
 move out of turn. After every move, a referee (src/referee.tests) checks each family's coins and
 ribbons, and each sled's keeper and parts, against books of their own. They also check the scores
 and the winner. The computer plays in 75 of the games, where each of its choices is checked too.
+The referee also follows long runs of jobs in one workshop, and says which undos must be accepted.
 test/play.py plays 24 games at once against the built server, and then 24 with one person in each.
 
 Each form of each command is written out, with random names, and has to be read back as the same
@@ -124,9 +137,9 @@ Everything is in src/. The game's rules never wait, and are given their dice.
 | Files | What's there |
 |-|-|
 | sleds, people, inheritance, hills | one sled, the family tree, who inherits, and one throw |
-| game, with its parts workshop, racing, wills and weddings | a game's state, and each move |
+| game, with its parts workshop, undo, racing, wills and weddings | a game's state, and each move |
 | computer | the moves that the computer chooses |
-| custody and lookalikes (parts of game), and secrecy (a part of rooms) | the terms that claims use, and the proofs of secrecy and of no peeking |
+| custody, lookalikes and reversal (parts of game), and secrecy (a part of rooms) | the terms that claims use, and the proofs of secrecy, of no peeking and of an exact `undo` |
 | scoring, stories, views, help | points, and what players read |
 | rooms, state, audit | seats, the saved tables, and the rules on every save |
 | protocol, sessions, talk, main | parsing, connections and startup |
