@@ -56,65 +56,70 @@ computer may still court for you. To prevent that, `seal` first.
   other times a sled changes hands only by `fetch`, or by its `undo`. How closely two people are
   related is only tested, and so is that a sled follows a will that the computer wrote.
 - **One place for each sled.** After any command, every sled has exactly one owner or sits in one
-  attic. None is lost or doubled, until its table is abandoned. Whoever has a sled is in its story,
-  and nothing there is ever changed or dropped. Printing the story is only tested.
+  attic. None is doubled, and none is lost until its table is abandoned. Whoever has a sled is in
+  its story, and nothing there is ever changed or dropped.
 - **Parts.** `swap` trades the named part of the two named sleds, with its wear and its origin.
   `mend` takes one wear off the named part, and `replace` fits a new one. None of them changes any
-  other part of any sled. An inherited sled keeps its parts as they were. A ride wears only the
-  racer's sled, by the fives and sixes of one throw. That it's the throw you chose and were shown,
-  and that a race is just those rides, is only tested.
-- **Taking back a job.** An accepted `undo` gives back just the price of your latest job that still
-  stands, and that job then no longer stands. If your family is as that job left it, you end up with
+  other part of any sled. An inherited sled keeps its parts as they were. A ride down one stretch
+  wears only the racer's sled, by the fives and sixes of one throw. It's only tested that this is
+  the throw you chose and were shown, and that nothing else in a race wears a sled.
+- **Taking back a job.** An accepted `undo` refunds just the price of your latest job that hasn't
+  been taken back, and crosses that job off. If your family is as that job left it, you end up with
   the coins, ribbons and sleds that you had before it, each with the same keeper, parts and points.
-  Nothing of a rival's changes, including what they can take back. You get three at most in each
-  workshop, and none once you've left it. The computer never uses it. These proofs cover one job and
-  its `undo` at a time. Whole runs of them are only tested, and so is what you're told.
-- **Secrecy.** Until the wills are read, nothing that a room tells you depends on a rival's will or
-  courtship. That covers `look`, `families`, `scores` and `story`, the reply or refusal to each of a
-  seated player's commands, the news, and the recap on `resume`. You can tell only who has sealed,
-  and that an absent family has come back. The proofs stop at the lines that are made: saving and
-  sending them is only tested, and nothing checks how long a reply takes. That your number of dice
-  stays secret is only tested.
-- **Playing your own family.** It takes a seat's key to resume, to give a command at a table, to
-  look at it or to hear its news. No two seats have the same family, and a move is played for that
-  seat's. You can race only your own family's sled. Your move changes no rival's coins, ribbons,
-  sleds, race entry, dice, will or courtship, though it may be the last that the table was waiting
-  for, and so set off the computer's moves, a race or the weddings. That a connection holds only its
-  own key is only tested.
-- **The move that you typed.** Once a line has been read as a move, no other is given to the game in
-  its place. If the game accepts it, the job or the choice is made with just the sleds, part,
-  people, dice and gift that it named, with heirs in their order. Reading the line is only tested,
-  and so are the sled and rider that `race` picks when you name none, and that the race and the
-  proposal later go by what you chose.
-- **Being away.** A command makes you away only if it's your own `leave` or `autoplay`, or a `hurry`
-  when you were warned about this same choice at least one minute and less than five minutes ago,
-  and still haven't made it. Only an accepted `hurry` changes a warning, and then it names whoever
-  is awaited and plays for nobody. It's only tested that you're shown the warning, that the times
-  come from the server's clock, and that `hurry` does warn or go on when it should.
+  Nothing of a rival's changes, including what they can take back. Each `undo` is counted, and none
+  is accepted once the count is three, or after you `race` or `rest`. The computer never uses it.
+  These proofs cover one job and its `undo` at a time. Whole runs of them are only tested, and so is
+  that the count survives your going away and coming back.
+- **Secrecy.** Until the wills are read, nothing that you're told at your table depends on a rival's
+  will or courtship. That covers `look`, `families`, `scores` and `story`, the reply or refusal to
+  each of your commands, the news, and the recap on `resume`. You can tell only who has sealed, and
+  that an absent family has come back. Nothing checks how long a reply takes. That your number of
+  dice stays secret is only tested.
+- **Playing your own family.** It takes a seat's key, which is in its `resume` line, to resume, to
+  give a command at a table, to look at it or to hear its news. Each seat has a different family,
+  and your move is played for yours. You can race only your own family's sled. Your move changes no
+  rival's coins, ribbons, sleds, race entry, dice, will or courtship, though it may be the last that
+  the table was waiting for, and so set off the computer's moves, a race or the weddings. The proofs
+  see only a key's hash. It's only tested that a wrong key doesn't pass for yours, and that a
+  connection holds only its own key.
+- **The move that you typed.** Once your line has been read as a move, that's the move that the game
+  is given. If it's accepted, it has just the sleds, part, people, dice and gift that you named,
+  with heirs in your order. Reading the line is only tested, and so are the sled and rider that
+  `race` picks when you name none. It's also only tested that the race and the proposal, which come
+  later, go by what you chose.
+- **Being away.** Only your own `leave` or `autoplay`, or a `hurry`, makes you away. A `hurry` does
+  so only if a warning named you for this same choice, at least one minute and less than five
+  minutes ago, and you still haven't chosen. No other command starts or restarts a warning. A
+  `hurry` that warns names just the families that the table is waiting for, and makes no move for
+  them. It's only tested that the times come from the server's clock, and that `hurry` does warn or
+  go on when it should. A warning counts even if you weren't connected to see it.
 - **Whom the computer plays.** It starts with just the invited families. It takes yours over only at
-  your own `autoplay`, and hands it back at just your `back` or your accepted move. The moves that
-  are made for any other absent family leave its coins, sleds, wills and courtship as they were.
-  Under `autoplay` they keep sealed plans, any will that names an heir, and any courtship. A family
-  that the computer plays is never awaited. `dismiss` never frees a person's seat.
-- **The computer doesn't peek.** With the same lots, it chooses the same moves for a family whatever
-  the rivals have willed, whomever they court, and whatever dice they've picked up. A seat's lots
-  don't depend on the dice, or on what was drawn for another seat. Lots and dice come from one fresh
-  seed for each command, so this trusts the random generator to keep them unrelated. The computer's
-  moves are checked on every call by the code that checks a person's, and its wills and courtships
-  make no news until they're read. That none is ever refused is only tested, and so is that it plays
-  as NOTES.md says.
+  your own `autoplay`, and keeps it until you type `back` or a move of yours is accepted. It leaves
+  alone your sealed plans, any will of yours that names an heir, and any courtship. The table never
+  waits for a family that the computer plays, and `dismiss` never frees a person's seat. If you're
+  away without `autoplay`, nobody spends your coins, does jobs on your sleds, or changes your wills
+  or courtship. But a sled of yours is still raced, so it can wear and break.
+- **The computer doesn't peek.** Given the same random draws, it chooses the same moves for a family
+  whatever the rivals have willed, whomever they court, and whatever dice they've picked up. Its
+  draws for one family don't depend on the dice, or on its draws for another. Draws and dice come
+  from one fresh seed for each command, so this trusts the random generator to keep them unrelated.
+  The computer's moves are checked on every call by the code that checks a person's, and its wills
+  and courtships make no news until they're read. It's only tested that none of its moves is
+  refused, and that it plays as NOTES.md says.
 - **Scoring.** A throw is a spill exactly when it's over the limit, and a spill is worth no yards. A
   finish gives each racer the ribbons for their place, a job costs its price, and weddings neither
   make nor lose coins. The standings give each family its ribbons and its own sleds' points, and
-  just the highest totals win. Working out a rider's limit, odds and total yards, and each sled's
-  points, is only tested.
+  just the highest totals win. Working out a rider's limit, odds and total yards is only tested, and
+  so are each sled's points, and who pays and gets a gift.
 
-The proofs say what a move does if it finishes. It's only tested that a fair move is accepted, and
-that no command panics.
+All of these proofs say what a move does if it finishes. It's only tested that a fair move is
+accepted, that a refused one changes nothing, and that no command panics. It's also only tested
+that an accepted move is then saved, and that the news, scores and stories say what happened and
+reach you.
 
-They also take the store's word for what it saves, and follow each game from its start. So the rules
-on where sleds are, and on their stories, are checked on every save too, which covers games that an
-earlier version began.
+The proofs trust the store to give back what was saved, and follow each game from its start, which
+leaves out games that an earlier version began. So the rules on where sleds are, and on their
+stories, are also checked on every save.
 
 ## What's tested
 
