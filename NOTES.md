@@ -1,12 +1,7 @@
 # Notes
 
 ## Open questions about the spec
-- **Should `undo` take back a `build`?** The ticket says any job, but that would lose a sled and its
-  story, against rules 2 and 4. So it's refused, and the jobs before the build are out of reach too.
-  The alternative is an exception to both rules, for a sled that has never left the workshop.
-- **Should a sled remember a child whose `fetch` was taken back?** Here it does, by rule 4, but that
-  child scores no point, by rule 12. So a story can remember more owners than it scores for. The
-  alternative is to make a `fetch` final, as a `build` is.
+None.
 
 ## Rules that must always hold
 1. My sled goes to the first eligible heir in my will. If there's none, it goes to the nearest
@@ -87,6 +82,8 @@ Beyond those:
   `families` and `scores` show my family as before that job. A refused `undo` isn't one of my three.
 - A job that's taken back stays in the sled's story, followed by a line that puts it right: the part
   is put back as it was, the parts are traded again, or the sled is put back in the attic.
+- `undo` doesn't take back a `build`, or reach past one, since that would lose a sled and its story.
+- A sled remembers a child whose `fetch` was taken back, and scores nothing for them.
 - A job that was saved by a version without `undo` can't be taken back.
 
 ### The computer
