@@ -1,6 +1,8 @@
 // These tests run the real main on a simulated network, disk and clock.
 import tasks
-import server/scenarios { day, move_clock, power_loss, send_sigterm, start, wait, write_bytes }
+import server/scenarios {
+  close, day, kill, move_clock, power_loss, send_sigterm, start, wait, write_bytes,
+}
 import ./help
 
 with scenarios
@@ -769,5 +771,44 @@ test "when a rival and two of my connections type `undo` at once, each job is re
     expect replies.count(reply => reply.contains("You have 4 coins left.")) == 2
     expect replies[..2].count(reply => reply.contains(no_job)) == 1
     expect receive("cedar").count(" takes back ") == 2 and send("cedar", "families") == at_first
+  })
+}
+
+// ## How long a table is kept
+
+const no_such_table = "Sorry, there's no table with that code.\n"
+const wrong_key = "Sorry, that key doesn't fit that table.\n"
+
+// Sends a line on a new connection, which then hangs up. Returns what arrives after the welcome.
+fn visit(line: Str) -> Text {
+  _ = receive("visitor")
+  reply = send("visitor", line)
+  close("visitor")
+  reply
+}
+
+test "`resume` keeps a game for thirty days more, even across a crash" {
+  with_server(() => {
+    keys = start_game()
+    move_clock(day * 30 - 30m)
+    expect send("phone", keys[0].resume_line).contains("Welcome back, Alder family.")
+    expect send("phone", "scores").starts_with("Family ")
+    kill()
+    start([])
+
+    wait(day * 29, jumps: 5)
+    expect visit(keys[1].resume_line).starts_with("Welcome back, Birch family.")
+    wait(day * 30 + 2h, jumps: 5)
+    expect visit(keys[1].resume_line) == no_such_table
+  })
+}
+
+test "a `resume` with a wrong key keeps nothing" {
+  with_server(() => {
+    keys = start_game()
+    move_clock(day * 30 - 30m)
+    expect visit("resume {keys[0].code} 00") == wrong_key
+    wait(2h, jumps: 5)
+    expect visit(keys[0].resume_line) == no_such_table
   })
 }
