@@ -812,3 +812,57 @@ test "a `resume` with a wrong key keeps nothing" {
     expect visit(keys[0].resume_line) == no_such_table
   })
 }
+
+// Uses a wrong key, so that asking doesn't keep the table.
+fn is_there(key: Key) -> Bool {
+  reply = visit("resume {key.code} 00")
+  expect reply == wrong_key or reply == no_such_table
+  reply == wrong_key
+}
+
+// Moves on to `moment`, with the server running for the last hour and a bit.
+fn run_until(moment: Moment) {
+  move_clock(moment - 61m - Clock.now())
+  wait(61m, jumps: 2)
+}
+
+table Use       | keeps: Bool {
+  talk          | true
+  move          | true
+  right_resume  | true
+  wrong_resume  | false
+  seated_resume | false
+  refused_join  | false
+  refused_move  | false
+  look          | false
+}
+
+test "a table lasts for its whole time after each kind of use, and nothing else keeps it" {
+  (use, has_started, is_power_lost) = (each(Use.all), each(true, false), each(true, false))
+  with_server(() => {
+    key = (if has_started { start_game() } else { seat(trio) })[0]
+    lifetime = if has_started { day * 30 } else { day }
+    move_clock(lifetime - 30m)
+    _ = match use {
+      :talk => send("alder", "say Hello")
+      :move => send("alder", if has_started { "rest" } else { "invite Dahl" })
+      :right_resume => visit(key.resume_line)
+      :wrong_resume => visit("resume {key.code} 00")
+      :seated_resume => send("alder", key.resume_line)
+      :refused_join => visit("join {key.code} Birch")
+      :refused_move => send("alder", "roll 1")
+      :look => send("alder", "look")
+    }
+
+    used = Clock.now()
+    if is_power_lost {
+      power_loss()
+      start([])
+    }
+
+    run_until(used + lifetime - 1m)
+    expect is_there(key) == use.keeps
+    run_until(used + lifetime + 62m)
+    expect not is_there(key)
+  })
+}
