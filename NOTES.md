@@ -24,6 +24,8 @@ None.
 12. `undo` gives back exactly what the job cost, and only once. No run of jobs and undos gains me a
     coin, a point or a free repair.
 13. My `undo` changes nothing of a rival's.
+14. While saving works, a started game is never removed within 30 days of a move, talk or an
+    accepted `resume`.
 
 ## Other rules that a player would notice
 The game's own rules, with their numbers, are what the `rules` command prints (src/help.stet).
@@ -70,7 +72,10 @@ Beyond those:
   is, and the first is forgotten.
 - Hanging up doesn't make a family away. `leave` does, and before the game starts it frees the seat.
 - Anyone with a table's code can take a free seat. A lost `resume` line can't be replaced.
-- A table is removed after 30 days in which nobody moves or talks, or one day if it never started.
+- A table is removed after 30 days in which nobody moves, talks or resumes, or one day if it never
+  started. A refused line doesn't keep it, and nor does staying connected or looking.
+- Resuming makes no news, and changes nothing in the game. If the disk is failing, I still get my
+  seat, but that `resume` may not keep the table.
 - The server holds 5,000 tables. An address may try to open 30 a day, and ask for 120 seats a
   minute. A seat may send 200 commands at once, and then 5 a second. Those that only read, such as
   `look` and `rules`, aren't counted.

@@ -47,6 +47,8 @@ pub const commands = """
     help                  read this list
     quit                  hang up, and keep your seat
   A `hurry` warning lapses after five minutes.
+  A table is removed after 30 days in which nobody moves, talks or resumes,
+  or after one day if its game hasn't started.
   """
 
 // Returns the line about a command, if there's one of that name.

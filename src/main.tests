@@ -1,7 +1,7 @@
 // These tests run the real main on a simulated network, disk and clock.
 import tasks
 import server/scenarios {
-  close, day, kill, move_clock, power_loss, send_sigterm, start, wait, write_bytes,
+  close, day, kill, move_clock, set_disk_fault, power_loss, send_sigterm, start, wait, write_bytes,
 }
 import ./help
 
@@ -865,4 +865,24 @@ test "a table lasts for its whole time after each kind of use, and nothing else 
     run_until(used + lifetime + 62m)
     expect not is_there(key)
   })
+}
+
+test "resuming makes no news and changes nothing, and works while the disk is failing" {
+  with_server(() => {
+    keys = start_game()
+    before = [send("birch", "look"), send("birch", "families")]
+    set_disk_fault(each(:ok, :full, :error))
+    for phone in ["phone", "second phone"] {
+      _ = receive(phone)
+      shown = send(phone, keys[1].resume_line)
+      expect shown.starts_with("Welcome back, Birch family.\n") and shown.ends_with(before[0])
+      expect [send(phone, "look"), send(phone, "families")] == before
+    }
+
+    for family in trio { expect receive(family) == "" }
+  })
+}
+
+test "`help` says how long a table is kept" {
+  expect help.commands.contains("removed after 30 days") and help.commands.contains("after one day")
 }

@@ -75,6 +75,11 @@ pub fn Room.is_abandoned(self, now: Moment) -> Bool {
   now - @last_used > if @game is none { unstarted_lifetime } else { game_lifetime }
 }
 
+// Says that this room is `was`, but last used `now`.
+pub spec fn Room.is_kept_from(self, was: Room, now: Moment) -> Bool {
+  identical(self, Room { ..was, last_used: now })
+}
+
 pub fn Room.has_people(self) -> Bool { @seats.any(seat => not seat.is_computer()) }
 
 fn Room.families(self) -> List<Name> { @seats.map(seat => seat.family) }

@@ -1,4 +1,5 @@
 // A connection's place at a table: whose seat it has, and how much it has been shown.
+import error
 import server/rules
 import ./names { Name }
 import ./protocol { SeatRequest }
@@ -16,7 +17,22 @@ pub fn sit(request: SeatRequest) -> (Session, List<Text>) {
   match request {
     :new_table(family) => take_new_seat(none, family)
     :join(code, family) => take_new_seat(code, family)
-    :resume(code, key) => resume(database.state(), Ticket(code, key))
+    :resume(code, key) => {
+      seated = resume(database.state(), Ticket(code, key))
+      keep_table(code)
+      seated
+    }
+  }
+}
+
+// A failing disk doesn't cost a player their seat. But if the table has just been removed, the
+// refusal is passed on.
+fn keep_table(code: Str) {
+  database.change(
+    rules.no_caller(),
+    (state, tx) => state.keep_room(code, tx.now),
+  ) catch error.Error(failure) {
+    Log.line("can't keep a resumed table: {failure}")
   }
 }
 

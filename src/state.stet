@@ -81,6 +81,21 @@ pub fn State.run(edit self, ticket: Ticket, command: Command, now: Moment) -> Li
   reply
 }
 
+// Starts the room's time afresh, as a command does.
+pub fn State.keep_room(edit self, code: Str, now: Moment) {
+  // It makes no news, and changes nothing else in the room.
+  claim identical(@news, old @news)
+  claim if succeeds {
+    (old @rooms).row(code) is some(was)
+      and @rooms.row(code) is some(kept)
+      and kept.is_kept_from(was, now)
+  }
+
+  var room = @room(code)
+  room.last_used = now
+  @rooms.put(code, room)
+}
+
 pub fn State.room(self, code: Str) -> Room {
   @rooms.get(code) else fail Refusal("there's no table with that code.")
 }

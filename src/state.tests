@@ -74,3 +74,17 @@ test "a full server opens no more tables" {
 
   expect state.open_room(Moment.epoch()) fails Refusal { .. }
 }
+
+test "when a `resume` and a removal cross, the first of them wins" {
+  (fresh, code) = state_with_game()
+  now = Moment.epoch() + 24h * 31
+  expect fresh.abandoned_rooms(now) == [code]
+
+  var resumed = copy fresh, removed = copy fresh
+  resumed.keep_room(code, now)
+  resumed.close_if_abandoned(code, now)
+  expect resumed.rooms.has(code)
+
+  removed.close_if_abandoned(code, now)
+  expect removed.keep_room(code, now) fails Refusal { .. }
+}
