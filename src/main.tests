@@ -886,3 +886,35 @@ test "resuming makes no news and changes nothing, and works while the disk is fa
 test "`help` says how long a table is kept" {
   expect help.commands.contains("removed after 30 days") and help.commands.contains("after one day")
 }
+
+// ## Limits on asking for a seat
+
+const too_many_requests = "Sorry, that's too many seat requests. Try again later.\n"
+
+test "a stranger at my address can't use up my `resume`, or tell which codes are in use" {
+  with_server(() => {
+    keys = start_game()
+    close("birch")
+    expect visit("join BBBBBB Zed\n".repeat(130)).ends_with(too_many_requests)
+    for line in ["resume {keys[1].code} 00", "resume BBBBBB 00", "new Zed"] {
+      expect visit(line) == too_many_requests
+    }
+
+    expect visit(keys[1].resume_line).starts_with("Welcome back, Birch family.")
+  })
+}
+
+test "a seat can be resumed 120 times a minute, which costs nobody else anything" {
+  with_server(() => {
+    keys = start_game()
+    for n in 1..=130 {
+      reply = visit(keys[0].resume_line)
+      expect if n <= 120 { reply.starts_with("Welcome back") } else { reply == too_many_requests }
+    }
+
+    expect visit(keys[1].resume_line).starts_with("Welcome back, Birch family.")
+    expect visit("new Zed").starts_with("You are the Zed family.")
+    wait(1m)
+    expect visit(keys[0].resume_line).starts_with("Welcome back, Alder family.")
+  })
+}
