@@ -1,4 +1,5 @@
 // These tests run the real main on a simulated network, disk and clock.
+import random
 import tasks
 import server/scenarios {
   close, day, kill, move_clock, set_disk_fault, power_loss, send_sigterm, start, wait, write_bytes,
@@ -916,5 +917,40 @@ test "a seat can be resumed 120 times a minute, which costs nobody else anything
     expect visit("new Zed").starts_with("You are the Zed family.")
     wait(1m)
     expect visit(keys[0].resume_line).starts_with("Welcome back, Alder family.")
+  })
+}
+
+test "in any mix of requests for a seat, each is refused just when its own allowance is spent" {
+  var luck = random.new(each(0..12))
+  with_server(() => {
+    keys = start_game()
+    (code, other_code) = (keys[0].code, seat(["dahl"])[0].code)
+
+    // Each request, and whom it counts against.
+    requests: List<(Text, Text)> = [
+      (keys[0].resume_line, "Alder"),
+      (keys[1].resume_line, "Birch"),
+      (keys[1].resume_line.upper_ascii(), "Birch"),
+      (keys[1].resume_line.replace(code, other_code), "address"),
+      (keys[1].resume_line.replace(code, "BBBBBB"), "address"),
+      ("resume {code} 00", "address"),
+      ("join {code} Zed", "address"),
+      ("join {other_code} Zed", "address"),
+      ("join BBBBBB Zed", "address"),
+      ("new Zed", "address"),
+    ]
+    var spent = Map<Text, Int>()
+    spent["address"] = 4
+    began = Clock.now()
+    for _ in 0..16 {
+      (line, payer) = requests[luck.below(requests.size)]
+      tries = [1, 7, 50, 121][luck.below(4)]
+      edit used = spent.get_or_insert(payer, 0)
+      allowed = min(tries, 120 - used)
+      used += allowed
+      expect visit("{line}\nleave\n".repeat(tries)).count(too_many_requests) == tries - allowed
+    }
+
+    expect Clock.now() - began < 50s  // Nothing that was spent has come back.
   })
 }
