@@ -26,6 +26,7 @@ None.
 13. My `undo` changes nothing of a rival's.
 14. While saving works, a started game is never removed within 30 days of a move, talk or an
     accepted `resume`.
+15. Nobody else's requests for a seat get my right `resume` refused as too many.
 
 ## Other rules that a player would notice
 The game's own rules, with their numbers, are what the `rules` command prints (src/help.stet).
@@ -79,6 +80,9 @@ Beyond those:
 - The server holds 5,000 tables. An address may try to open 30 a day, and ask for 120 seats a
   minute. A seat may send 200 commands at once, and then 5 a second. Those that only read, such as
   `look` and `rules`, aren't counted.
+- A `resume` with the right key counts only against its own seat, which may be resumed 120 times a
+  minute. Every other `new`, `join` or `resume` counts against the address. Once that's over its
+  limit, they all get the same refusal, so that codes can't be guessed.
 - A line over 400 bytes ends the connection, and so do ten silent minutes without a seat.
 - Resuming shows the table's last 20 lines. A client more than 500 lines behind skips ahead.
 

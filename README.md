@@ -12,7 +12,8 @@ sled away. The game ends with the life story of every sled.
 
 Games are saved in the `--data` folder, and carry on after a restart. Players connect with any
 line-by-line client, such as `nc 127.0.0.1 7000`. Nothing is encrypted, so play on a network that
-you trust, or through a tunnel.
+you trust, or through a tunnel. Players behind a tunnel share an address, and so share the limits on
+`new` and `join`. A `resume` with the right key counts only against its own seat.
 
 ## Playing
 

@@ -3,6 +3,7 @@ import random
 import tasks
 import server/scenarios {
   close, day, kill, move_clock, set_disk_fault, power_loss, send_sigterm, start, wait, write_bytes,
+  write_bytes_until,
 }
 import ./help
 
@@ -780,12 +781,12 @@ test "when a rival and two of my connections type `undo` at once, each job is re
 const no_such_table = "Sorry, there's no table with that code.\n"
 const wrong_key = "Sorry, that key doesn't fit that table.\n"
 
-// Sends a line on a new connection, which then hangs up. Returns what arrives after the welcome.
-fn visit(line: Str) -> Text {
+// Sends lines on a new connection, which then quits. Returns the whole of their replies.
+fn visit(lines: Str) -> Text {
   _ = receive("visitor")
-  reply = send("visitor", line)
+  reply = write_bytes_until("visitor", "{lines}\nquit\n", 10s, so_far => so_far.is_closed())
   close("visitor")
-  reply
+  reply.bytes().utf8_lossy().strip_suffix("Goodbye.\n") else panic("the replies were cut short")
 }
 
 test "`resume` keeps a game for thirty days more, even across a crash" {

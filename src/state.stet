@@ -100,6 +100,12 @@ pub fn State.room(self, code: Str) -> Room {
   @rooms.get(code) else fail Refusal("there's no table with that code.")
 }
 
+pub fn State.has_seat(self, ticket: Ticket) -> Bool {
+  claim result == @admits(ticket)
+
+  @rooms.read(ticket.code, room => room.family_with(ticket) is not none) == true
+}
+
 fn State.save_room(edit self, code: Str, take room: Room, news: [Text], now: Moment) {
   if not room.has_people() { return @remove_room(code) }
 

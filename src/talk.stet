@@ -6,7 +6,7 @@ import server/listener
 import server/rate
 import server/rules
 import ./help
-import ./protocol { Request }
+import ./protocol { Request, SeatRequest }
 import ./refusal { Refusal }
 import ./rooms { Ticket }
 import ./sessions { Session }
@@ -18,6 +18,10 @@ const max_line_size = 400
 const new_tables = rate.Rate { name: "new tables", n: 30, per: 24h }
 const seat_requests = rate.Rate { name: "seat requests", n: 120, per: 1m }
 const seat_commands = rate.Rate { name: "commands", n: 5, per: 1s, burst: 200 }
+
+// This is for each seat. It has its own name, since a flood of addresses can make the keys of one
+// Rate share their counts.
+const seat_resumes = rate.Rate { name: "resumes", n: 120, per: 1m }
 
 pub const options: listener.Options = listener.Options {
   idle_timeout: 10m,
@@ -89,8 +93,7 @@ fn respond(request: Request, source: u64, edit seat: Session?) -> List<Text> {
     :quit => ["Goodbye."]
     :sit(wanted) => {
       if seat is not none { fail Refusal("you're already at a table.") }
-      spend(seat_requests, "{source}")
-      if wanted is :new_table(_) { spend(new_tables, "{source}") }
+      count_seat_request(wanted, source)
       (new_session, greeting) = sessions.sit(wanted)
       seat = new_session
       greeting
@@ -110,10 +113,27 @@ fn respond(request: Request, source: u64, edit seat: Session?) -> List<Text> {
   }
 }
 
-fn spend(limit: rate.Rate, key: Str) {
-  if not rate.spend(limit, key, 1) {
-    fail Refusal("that's too many {limit.name}. Try again later.")
+// A `resume` with the right key counts only against its seat, since strangers may share its
+// address. Over the address's limit, no other refusal may show whether a code is in use.
+fn count_seat_request(request: SeatRequest, source: u64) {
+  if request is :resume(code, key) {
+    ticket = Ticket(code, key)
+    if database.state().has_seat(ticket) {
+      if rate.spend(seat_resumes, codec.hex(ticket.key_hash), 1) { return }
+      fail too_many(seat_requests)
+    }
   }
+
+  spend(seat_requests, "{source}")
+  if request is :new_table(_) { spend(new_tables, "{source}") }
+}
+
+fn spend(limit: rate.Rate, key: Str) {
+  if not rate.spend(limit, key, 1) { fail too_many(limit) }
+}
+
+fn too_many(limit: rate.Rate) -> Refusal {
+  Refusal("that's too many {limit.name}. Try again later.")
 }
 
 fn ticket_of(seat: Session?) -> Ticket {

@@ -142,10 +142,7 @@ async def main():
         server = start_server()
         await asyncio.gather(*(play_second_half(players) for players in tables))
 
-        # This also starts the address's count of seats afresh.
-        server.kill()
-        server.wait()
-        server = start_server()
+        # Those 120 resumes came from this address, and have used up none of its seats.
         await asyncio.gather(*(play_alone(number) for number in range(TABLES)))
 
         server.terminate()
