@@ -27,6 +27,7 @@ None.
 14. While saving works, a started game is never removed within 30 days of a move, talk or an
     accepted `resume`.
 15. Nobody else's requests for a seat get my right `resume` refused as too many.
+16. `resume` shows me every line of news since my last final choice, or says how many are missing.
 
 ## Other rules that a player would notice
 The game's own rules, with their numbers, are what the `rules` command prints (src/help.stet).
@@ -84,7 +85,11 @@ Beyond those:
   minute. Every other `new`, `join` or `resume` counts against the address. Once that's over its
   limit, they all get the same refusal, so that codes can't be guessed.
 - A line over 400 bytes ends the connection, and so do ten silent minutes without a seat.
-- Resuming shows the table's last 20 lines. A client more than 500 lines behind skips ahead.
+- Resuming shows the news from my last accepted `race`, `rest`, `roll` or `seal` on, including that
+  move's own. Only one that I typed counts, and with none it starts where I sat down. It shows the
+  last 20 lines if that's more, or if an earlier version saved my seat and I've made no such move
+  since.
+- A table keeps 500 lines of news. Whoever is further behind is told how many they missed.
 
 ### Taking back a job
 - Until I `race` or `rest`, `undo` takes back my latest job of this winter that still stands, and

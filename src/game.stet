@@ -47,6 +47,14 @@ pub type Move =
   | court(Courtship?)
   | seal
 
+// A final move is the family's last word in its step.
+pub fn Move.is_final(self) -> Bool {
+  match self {
+    :enter(..) | :rest | :roll(_) | :seal => true
+    :job(_) | :undo | :will(..) | :court(_) => false
+  }
+}
+
 pub type Game {
   pub readonly families: List<Family>,
   pub readonly tree: Tree = Tree(),

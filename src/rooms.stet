@@ -51,7 +51,17 @@ fn Warning.late_among(self, awaited: [Name]) -> List<Name> {
 }
 
 // A computer family's seat has no key, so nobody can resume it or give a command for it.
-data Seat { family: Name, key_hash: [u8; 32]? }
+data Seat {
+  family: Name,
+  key_hash: [u8; 32]?,
+  // The first line of news from its last typed final move, or else from its sitting down. A seat
+  // that an earlier version saved has none until its next such move.
+  recap_from: Int? = none,
+}
+
+spec fn Seat.has_holder_of(self, other: Seat) -> Bool {
+  @family == other.family and @key_hash == other.key_hash
+}
 
 fn Seat.is_computer(self) -> Bool { @key_hash is none }
 
@@ -105,6 +115,12 @@ pub fn Room.family_with(self, ticket: Ticket) -> Name? {
   @seats.first_where(seat => seat.key_hash == ticket.key_hash)?.family
 }
 
+fn Room.seat_of(self, family: Name) -> edit Seat {
+  @seats.first_where(seat => seat.family == family) else panic("the family has a seat")
+}
+
+pub fn Room.recap_from(self, family: Name) -> Int? { @seat_of(family).recap_from }
+
 pub fn Room.join(edit self, family: Name, ticket: Ticket, edit turn: Turn) {
   @add_seat(family, ticket.key_hash, edit turn)
 }
@@ -116,7 +132,7 @@ fn Room.add_seat(edit self, family: Name, key_hash: [u8; 32]?, edit turn: Turn) 
     fail Refusal("that table already has a family called {family}.")
   }
 
-  @seats.push(Seat { family, key_hash })
+  @seats.push(Seat { family, key_hash, recap_from: @news_count })
   turn.announce("The {family} family sits down. At the table: {@seating_text()}.")
 }
 
@@ -148,7 +164,10 @@ pub fn Room.run(
 
   // Once a game has started, no command replaces it, harms its sleds or changes who plays whom.
   claim if old @game is some(earlier) {
-    @game is some(later) and carries_on(earlier, later) and @seats == old @seats
+    @game is some(later)
+      and carries_on(earlier, later)
+      and @seats.size == (old @seats).size
+      and every at, was in old @seats { @seats[at].has_holder_of(was) }
   } else {
     if @game is some(started) { started.is_in_order() }
   }
@@ -207,7 +226,7 @@ pub fn Room.run(
 
   // A person loses their seat only by their own `leave`.
   claim every seat in old @seats {
-    @seats.has(seat)
+    @seats.any(kept => kept.has_holder_of(seat))
       or seat.key_hash is none
       or (command is :leave and seat.key_hash == ticket.key_hash)
   }
@@ -295,6 +314,7 @@ fn Room.play(edit self, family: Name, move: Move, edit turn: Turn) -> List<Text>
   step = game.step
   var reply = game.play(family, move, edit turn)
   if game.step == step and not game.must_choose(family) { reply.push(views.waiting_line(game)) }
+  if move.is_final() { @seat_of(family).recap_from = @news_count }
   reply
 }
 

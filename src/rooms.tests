@@ -92,3 +92,13 @@ test "whatever happens in between, `hurry` goes by the last warning and its age"
 
   expect outcomes.size == Hurried.all.size
 }
+
+test "a seat that an earlier version saved has a recap of its own from its next final move" {
+  var turn = Turn(1), room = started_room(edit turn)
+  for edit seat in room.seats { seat.recap_from = none }
+  room.news_count = 70
+
+  _ = room.hear("Alder", :say("Hello?"), Moment.epoch())
+  _ = room.hear("Birch", :play(:rest), Moment.epoch())
+  expect room.recap_from("Alder") is none and room.recap_from("Birch") == 70
+}

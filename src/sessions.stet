@@ -8,7 +8,7 @@ import ./rooms { Ticket }
 import ./state { database, State }
 import ./views
 
-const recap_lines = 20  // How much old news a player sees on resuming.
+const recap_lines = 20  // A player who resumes sees at least this much old news.
 
 pub type Session { pub readonly ticket: Ticket, news_shown: Int, step_shown: Int? = none }
 
@@ -43,7 +43,8 @@ fn resume(state: State, ticket: Ticket) -> (Session, List<Text>) {
 
   room = state.room(ticket.code)
   family = room.family_with(ticket) else fail Refusal("that key doesn't fit that table.")
-  news_shown = max(room.news_count - recap_lines, 0)
+  recent = max(room.news_count - recap_lines, 0)
+  news_shown = min(room.recap_from(family) else recent, recent)
   (Session { ticket, news_shown }, ["Welcome back, {family} family."])
 }
 
