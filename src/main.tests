@@ -1035,3 +1035,44 @@ test "`resume` says how many lines I missed, beyond the 500 that are kept" {
     expect recap(keys[0]) == ["(You fell behind, and missed 101 lines.)"] + said[100..]
   })
 }
+
+// ## Repairs in a story
+
+const second_thoughts = "On second thoughts, the last repair to its left runner was taken back."
+
+// Alder types these lines, with SLED for the sled in the attic. Returns its story for 1905.
+fn story_after(lines: [Str]) -> List<Text> {
+  row = send("alder", "look").lines().first_where(line => line.contains("(in the attic)"))
+  sled = row?.words().first() else panic("no sled")
+  for line in lines {
+    expect not send("alder", line.replace("SLED", sled)).contains("Sorry")
+  }
+
+  this_year = send("alder", "story {sled}").cut_text("\n1905 ").1 else panic("nothing in 1905")
+  this_year.cut_text("\nIt remembers").0.lines().map(line => "{line.trim()}")
+}
+
+test "a story counts two mends, and says that an `undo` took back just the last" {
+  with_server(() => {
+    _ = start_game()
+    twice = "Its left runner was mended twice."
+    expect story_after(["mend SLED left", "mend SLED left", "undo"]) == [twice, second_thoughts]
+    expect story_after(["undo"]) == [twice, second_thoughts, second_thoughts]
+  })
+}
+
+test "a story tells of one repair and its `undo`, and counts a part among others" {
+  cases: List<(List<Str>, List<Text>)> = [
+    (["mend SLED left", "undo"], ["Its left runner was mended.", second_thoughts]),
+    (["replace SLED left", "undo"], ["It was given a new left runner.", second_thoughts]),
+    (
+      ["mend SLED left", "mend SLED right", "mend SLED left"],
+      ["Its left runner (twice) and right runner were mended."],
+    ),
+  ]
+  (lines, story) = cases[each(0..cases.size)]
+  with_server(() => {
+    _ = start_game()
+    expect story_after(lines) == story
+  })
+}

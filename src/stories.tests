@@ -58,3 +58,10 @@ test "a story keeps the jobs that were taken back, and an owner who doesn't scor
     Parts 0: 4 original and whole, times 0 generations of racing.
     """
 }
+
+test "three mends of a part are counted in figures" {
+  (back, left) = (Event.mended(:back), Event.mended(:left))
+  expect describe_year([back, back, back]) == ["Its back slat was mended 3 times"]
+  expect describe_year([back, left, back, :mended(:front), back, left])
+    == ["Its left runner (twice), front slat and back slat (3 times) were mended"]
+}
