@@ -65,3 +65,31 @@ test "three mends of a part are counted in figures" {
   expect describe_year([back, left, back, :mended(:front), back, left])
     == ["Its left runner (twice), front slat and back slat (3 times) were mended"]
 }
+
+// How many mends of this part a reader would take the sentence to tell of.
+fn mends_in(sentence: Str, slot: Slot) -> Int {
+  if not sentence.contains(" mended") { return 0 }
+  after = sentence.cut_text(slot.title).1 else return 0
+  count = after.trim_prefix(" was mended").trim_prefix(" ").trim_prefix("(")
+  if count.starts_with("twice") { 2 } else { count.cut(' ').0.to_int() else 1 }
+}
+
+type Repair = mend(Slot) | replace(Slot) | take_back(Slot)
+
+test "a reader can count each part's repairs, and those taken back" (repairs: List<Repair>) {
+  sentences = describe_year(repairs.map(repair => match repair {
+    :mend(slot) => Event.mended(slot)
+    :replace(slot) => Event.replaced(slot)
+    :take_back(slot) => Event.restored(slot)
+  }))
+
+  for slot in Slot.all {
+    about_part = sentences.filter(sentence => sentence.contains(slot.title))
+    expect about_part.sum(sentence => mends_in(sentence, slot))
+      == repairs.count(repair => repair == :mend(slot))
+    expect about_part.count(sentence => sentence.contains(" new "))
+      == repairs.count(repair => repair == :replace(slot))
+    expect about_part.count(sentence => sentence.starts_with("On second thoughts"))
+      == repairs.count(repair => repair == :take_back(slot))
+  }
+}
