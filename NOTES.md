@@ -62,6 +62,8 @@ Beyond those:
 - A sled in an attic has no will and stays there until it's fetched. It still scores for its family.
 - Only an inheritance scores as passing from parent to child. Fetching a parent's sled from the
   attic scores 1 point, and not 2.
+- In a story, a run of mending gets one sentence, which counts any part that was mended more than
+  once: "twice", and then "3 times" and so on.
 - The last generation writes no wills: the game ends after the twelfth winter.
 - A family that's away without `autoplay` races its least worn sled with two dice, spends nothing,
   and seals whatever it had written. Any move brings it back. If every person is away, the game
@@ -94,8 +96,8 @@ Beyond those:
 ### Taking back a job
 - Until I `race` or `rest`, `undo` takes back my latest job of this winter that still stands, and
   `families` and `scores` show my family as before that job. A refused `undo` isn't one of my three.
-- A job that's taken back stays in the sled's story, followed by a line that puts it right: the part
-  is put back as it was, the parts are traded again, or the sled is put back in the attic.
+- A job that's taken back stays in the sled's story, followed by a line that puts it right: the last
+  repair to the part is taken back, the parts are traded again, or the sled goes back in the attic.
 - `undo` doesn't take back a `build`, or reach past one, since that would lose a sled and its story.
 - A sled remembers a child whose `fetch` was taken back, and scores nothing for them.
 - A job that was saved by a version without `undo` can't be taken back.

@@ -25,19 +25,32 @@ pub fn tell(sled: Sled) -> List<Text> {
 fn describe_year(events: [Event]) -> List<Text> {
   var sentences = List<Text>()
   for run in events.chunks_by(event => event is :mended(_)) {
-    mended = Slot.all.filter(slot => run.has(:mended(slot))).map(slot => slot.title)
+    mended = Slot.all.filter_map(slot => mended_part(run, slot))
     if mended.size > 1 {
       sentences.push(
         "Its {mended[..mended.size - 1].join(", ")} and {mended[mended.size - 1]} were mended"
       )
-    } else if mended.size == 1 {
-      sentences.push(describe(run[0]))
+    } else if mended.size == 1 and run.size > 1 {
+      sentences.push("{describe(run[0])} {times(run.size)}")
     } else {
       sentences.append(run.map(event => describe(event)))
     }
   }
 
   sentences
+}
+
+// Names a part in a list of those that were mended. Returns none if it wasn't.
+fn mended_part(run: [Event], slot: Slot) -> Text? {
+  match run.count(event => event == :mended(slot)) {
+    0 => none
+    1 => slot.title
+    count => "{slot.title} ({times(count)})"
+  }
+}
+
+fn times(count: Int) -> Text {
+  if count == 2 { "twice" } else { "{count} times" }
 }
 
 fn describe(event: Event) -> Text {
@@ -49,7 +62,7 @@ fn describe(event: Event) -> Text {
     :mended(slot) => "Its {slot.title} was mended"
     :replaced(slot) => "It was given a new {slot.title}"
     :swapped(slot, other) => "It traded {slot.title}s with {other}"
-    :restored(slot) => "On second thoughts, its {slot.title} was put back as it had been"
+    :restored(slot) => "On second thoughts, the last repair to its {slot.title} was taken back"
   }
 }
 

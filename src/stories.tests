@@ -18,7 +18,7 @@ test "a sled's story has every owner, and adds up its points" {
     ~~~ The story of Comet ~~~
     1905  Built for Ada Alder.
           Ada rode it to victory.
-    1906  Its left runner and front slat were mended.
+    1906  Its left runner (twice) and front slat were mended.
           Bo brought it in third.
     1907  Its right runner was mended.
     1920  Carried off by its owner, who married Carl and became Ada Birch.
@@ -50,7 +50,7 @@ test "a story keeps the jobs that were taken back, and an owner who doesn't scor
     1881  Put away in the Alder attic.
     1905  Found under the dust by Bo Alder.
           Its left runner was mended.
-          On second thoughts, its left runner was put back as it had been.
+          On second thoughts, the last repair to its left runner was taken back.
           Put straight back in the Alder attic, so finding it scores nothing.
           Found under the dust by Carl Alder.
     It remembers Ada, Bo, Carl.
