@@ -885,6 +885,34 @@ test "resuming makes no news and changes nothing, and works while the disk is fa
   })
 }
 
+test "after a long stop, an unstarted table goes within a minute, and a game has an hour" {
+  with_server(() => {
+    (alder, dahl) = (start_game()[0], seat(["dahl"])[0])
+    send_sigterm()
+    wait(day * 40)
+    start([])
+
+    wait(55s)
+    expect visit(dahl.resume_line) == no_such_table
+    wait(54m, jumps: 5)
+    expect visit(alder.resume_line).starts_with("Welcome back, Alder family.")
+    wait(2h, jumps: 5)
+    expect is_there(alder)
+  })
+}
+
+test "an unstarted table outlasts a stop of twenty hours" {
+  with_server(() => {
+    dahl = seat(["dahl"])[0]
+    send_sigterm()
+    wait(20h)
+    start([])
+
+    wait(1m)
+    expect visit(dahl.resume_line).starts_with("Welcome back, Dahl family.")
+  })
+}
+
 test "`help` says how long a table is kept" {
   expect help.commands.contains("removed after 30 days") and help.commands.contains("after one day")
 }
