@@ -913,6 +913,45 @@ test "an unstarted table outlasts a stop of twenty hours" {
   })
 }
 
+// A table that nobody has used since `used`.
+data Unused { key: Key, has_started: Bool, used: Moment }
+
+fn Unused.was_overdue(self, at: Moment) -> Bool {
+  at - @used > if @has_started { day * 30 } else { day }
+}
+
+fn leave_unused(has_started: Bool) -> Unused {
+  rest = if has_started { "\ninvite Birch\ninvite Cedar\nstart" } else { "" }
+  Unused { key: key_in(visit("new Alder{rest}")), has_started, used: Clock.now() }
+}
+
+test "however the server is stopped and run, tables go when they're due, and no sooner" {
+  var luck = random.new(each(0..8))
+  with_server(() => {
+    var tables = List<Unused>()
+    for _ in 0..6 {
+      tables.append([leave_unused(false), leave_unused(true)])
+      if luck.below(2) == 0 { send_sigterm() } else { power_loss() }
+      wait([1m, 20h, 25h, day * 10, day * 29, day * 40][luck.below(6)], jumps: 1)
+      start([])
+
+      began = Clock.now()
+      run = [55s, 55m, 62m, 5h][luck.below(4)]
+      wait(run, jumps: 10)
+      for unused in tables {
+        is_spared = unused.has_started and run < 1h
+        if is_spared or not unused.was_overdue(Clock.now() + 1m) {
+          expect is_there(unused.key)
+        } else if unused.was_overdue(max(began, Clock.now() - 62m)) {
+          expect not is_there(unused.key)
+        }
+      }
+
+      tables.retain(unused => is_there(unused.key))
+    }
+  })
+}
+
 test "`help` says how long a table is kept" {
   expect help.commands.contains("removed after 30 days") and help.commands.contains("after one day")
 }
