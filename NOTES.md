@@ -78,6 +78,9 @@ Beyond those:
 - Anyone with a table's code can take a free seat. A lost `resume` line can't be replaced.
 - A table is removed after 30 days in which nobody moves, talks or resumes, or one day if it never
   started. A refused line doesn't keep it, and nor does staying connected or looking.
+- Tables are removed once an hour. One that never started, and is past its day, also goes within a
+  minute of the server starting. A started game that's past its 30 days is spared for the first hour
+  of each run, so that its players can return.
 - Resuming makes no news, and changes nothing in the game. If the disk is failing, I still get my
   seat, but that `resume` may not keep the table.
 - The server holds 5,000 tables. An address may try to open 30 a day, and ask for 120 seats a

@@ -29,16 +29,20 @@ fn run_listener(address: net.Address) {
   if not has_listened { tasks.quit(1) }
 }
 
+// A started game is spared for the first hour of each run, so that its players can return.
 fn close_abandoned_rooms() {
-  while tasks.sleep(1h) is :woke {
-    for code in database.state().abandoned_rooms(Clock.now()) {
-      database.change(
-        rules.no_caller(),
-        (state, tx) => state.close_if_abandoned(code, tx.now),
-      ) catch e {
-        Log.line("can't close an abandoned table: {e}")
-        break
-      }
+  close_rooms(database.state().abandoned_rooms(Clock.now(), spares_games: true))
+  while tasks.sleep(1h) is :woke { close_rooms(database.state().abandoned_rooms(Clock.now())) }
+}
+
+fn close_rooms(codes: [Text]) {
+  for code in codes {
+    database.change(
+      rules.no_caller(),
+      (state, tx) => state.close_if_abandoned(code, tx.now),
+    ) catch e {
+      Log.line("can't close an abandoned table: {e}")
+      break
     }
   }
 }

@@ -119,10 +119,12 @@ fn State.save_room(edit self, code: Str, take room: Room, news: [Text], now: Mom
   @rooms.put(code, room)
 }
 
-pub fn State.abandoned_rooms(self, now: Moment) -> List<Text> {
+pub fn State.abandoned_rooms(self, now: Moment, spares_games: Bool = false) -> List<Text> {
   var codes = List<Text>()
   for row in @rooms.all() {
-    if row.value().is_abandoned(now) { codes.push(row.key()) }
+    room = row.value()
+    if spares_games and room.game is not none { continue }
+    if room.is_abandoned(now) { codes.push(row.key()) }
   }
 
   codes
