@@ -35,15 +35,12 @@ fn close_abandoned_rooms() {
   while tasks.sleep(1h) is :woke { close_rooms(database.state().abandoned_rooms(Clock.now())) }
 }
 
+// Changes that are made together share a write to the disk, so even a slow one is soon done.
 fn close_rooms(codes: [Text]) {
-  for code in codes {
-    database.change(
-      rules.no_caller(),
-      (state, tx) => state.close_if_abandoned(code, tx.now),
-    ) catch e {
-      Log.line("can't close an abandoned table: {e}")
-      break
-    }
+  _ = tasks.map(codes, max_tasks: 20, code => {
+    database.change(rules.no_caller(), (state, tx) => state.close_if_abandoned(code, tx.now))
+  }) catch e {
+    Log.line("can't close an abandoned table: {e}")
   }
 }
 

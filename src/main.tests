@@ -952,6 +952,27 @@ test "however the server is stopped and run, tables go when they're due, and no 
   })
 }
 
+test "on a slow disk, many unused tables still go within the minute" {
+  with_server(() => {
+    var tables = List<Unused>()
+    for _ in 0..4 {
+      tables.append(List.filled_by(30, _ => leave_unused(false)))
+      send_sigterm()  // A restart lets this address open 30 more.
+      start([])
+    }
+
+    send_sigterm()
+    wait(day * 2, jumps: 1)
+    set_disk_fault(:slow(700ms))
+    start([])
+
+    wait(55s)
+    set_disk_fault(:ok)
+    probes = tables.map(unused => "resume {unused.key.code} 00").join("\n")
+    expect visit(probes) == no_such_table.repeat(120)
+  })
+}
+
 test "`help` says how long a table is kept" {
   expect help.commands.contains("removed after 30 days") and help.commands.contains("after one day")
 }
