@@ -82,6 +82,9 @@ pub Room is store.Row
 pub fn Room.new(now: Moment) -> Room { Room { last_used: now } }
 
 pub fn Room.is_abandoned(self, now: Moment) -> Bool {
+  // `State.rules` lets a started game be removed only if this is true.
+  claim if result and @game is not none { now - @last_used > 720h }
+
   now - @last_used > if @game is none { unstarted_lifetime } else { game_lifetime }
 }
 
@@ -115,11 +118,9 @@ pub fn Room.family_with(self, ticket: Ticket) -> Name? {
   @seats.first_where(seat => seat.key_hash == ticket.key_hash)?.family
 }
 
-fn Room.seat_of(self, family: Name) -> edit Seat {
-  @seats.first_where(seat => seat.family == family) else panic("the family has a seat")
+pub fn Room.recap_from(self, family: Name) -> Int? {
+  @seats.first_where(seat => seat.family == family)?.recap_from
 }
-
-pub fn Room.recap_from(self, family: Name) -> Int? { @seat_of(family).recap_from }
 
 pub fn Room.join(edit self, family: Name, ticket: Ticket, edit turn: Turn) {
   @add_seat(family, ticket.key_hash, edit turn)
@@ -310,12 +311,20 @@ fn Room.start(edit self, edit turn: Turn) {
 }
 
 fn Room.play(edit self, family: Name, move: Move, edit turn: Turn) -> List<Text> {
+  // If the move is refused, the caller discards this along with the rest.
+  if move.is_final() { start_recap(edit @seats, family, @news_count) }
+
   edit game = @started_game()
   step = game.step
   var reply = game.play(family, move, edit turn)
   if game.step == step and not game.must_choose(family) { reply.push(views.waiting_line(game)) }
-  if move.is_final() { @seat_of(family).recap_from = @news_count }
   reply
+}
+
+fn start_recap(edit seats: [Seat], family: Name, line: Int) {
+  for edit seat in seats {
+    if seat.family == family { seat.recap_from = line }
+  }
 }
 
 // ## What players are shown

@@ -75,6 +75,9 @@ pub fn State.join(edit self, family: Name, ticket: Ticket, now: Moment) {
 
 // Returns the lines that only this player is told.
 pub fn State.run(edit self, ticket: Ticket, command: Command, now: Moment) -> List<Text> {
+  // Each accepted command starts its room's time afresh.
+  claim if succeeds and @rooms.row(ticket.code) is some(kept) { kept.last_used == now }
+
   var room = @room(ticket.code), turn = new_turn()
   reply = room.run(ticket, command, now, edit turn)
   @save_room(ticket.code, room, turn.news, now)
