@@ -1124,6 +1124,24 @@ test "`resume` says how many lines I missed, beyond the 500 that are kept" {
   })
 }
 
+test "when two resume just as a third moves, the move is kept, and each hears of it once" {
+  with_server(() => {
+    keys = start_game()
+    tries: List<(Text, Text)> = [
+      ("phone", keys[1].resume_line),
+      ("alder", "rest"),
+      ("tablet", keys[2].resume_line),
+    ]
+    replies = simulate(only: [], () => tasks.map(tries, ((device, line)) => send(device, line)))
+
+    for at in 0..3 {
+      expect (replies[at] + receive(tries[at].0)).count("Alder family stays by the stove") == 1
+    }
+
+    expect send("alder", "look").ends_with("Waiting for Birch, Cedar.\n")
+  })
+}
+
 // ## Repairs in a story
 
 const second_thoughts = "On second thoughts, the last repair to its left runner was taken back."

@@ -3,7 +3,7 @@
 
 Twenty-four tables of five play at once, which is as many as one address may seat in a minute. The
 server is killed partway through, and every player gets their seat back and finishes. Then 24
-people each play alone, against four computer families.
+people each play alone, against four computer families. Last, a player resumes to the longest recap.
 
 The test runner sets PROGRAM and PORT. To read one player's game, set TRANSCRIPT to a file's name.
 """
@@ -133,6 +133,27 @@ async def play_alone(number):
     assert "You fell behind" not in player.seen, "one move made more news than a table keeps"
 
 
+async def resume_to_longest_recap():
+    players = [Player(family, 0) for family in FAMILIES[:4]]
+    await players[0].sit(f"new {FAMILIES[0]}")
+    for player in players[1:]:
+        await player.sit(f"join {players[0].resume_line.split()[1]} {player.family}")
+    players[0].writer.close()
+
+    said = []
+    for player in players[1:]:
+        for _ in range(170):
+            message = str(len(said)).ljust(395, ".")
+            player.send(f"say {message}")
+            said.append(f"[{player.family}] {message}")
+        await player.read_until(re.escape(said[-1]))
+
+    await players[0].connect(players[0].resume_line)
+    await players[0].read_until("Welcome back")
+    recap = (await players[0].read_until(re.escape(said[-1]))).splitlines()
+    assert recap == ["(You fell behind, and missed 14 lines.)"] + said[10:], "the recap is wrong"
+
+
 async def main():
     server = start_server()
     try:
@@ -144,6 +165,7 @@ async def main():
 
         # Those 120 resumes came from this address, and have used up none of its seats.
         await asyncio.gather(*(play_alone(number) for number in range(TABLES)))
+        await resume_to_longest_recap()
 
         server.terminate()
         assert server.wait(10) == 0, "the server didn't stop cleanly"
