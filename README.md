@@ -19,7 +19,9 @@ you trust, or through a tunnel. Players behind a tunnel share an address, and so
 
 One player types `new Alder`, and is given a table's code. The others type `join CODE Birch` and
 so on, and then anyone types `start`. Each player is also given a secret `resume` line, which gets
-their seat back on a new connection. `rules` explains the whole game, and `help` lists the commands.
+their seat back on a new connection, and shows the news since their last `race`, `rest`, `roll` or
+`seal`. A table is removed after 30 days in which nobody moves, talks or resumes, or after one day
+if it never started. `rules` explains the whole game, and `help` lists the commands.
 
 To play alone, or with one friend, type `invite Birch` before the start to seat a computer family.
 `dismiss Birch` frees its seat again. Nobody waits for the computer, which moves once the last
@@ -107,6 +109,11 @@ computer may still court for you. To prevent that, `seal` first.
   The computer's moves are checked on every call by the code that checks a person's, and its wills
   and courtships make no news until they're read. It's only tested that none of its moves is
   refused, and that it plays as NOTES.md says.
+- **Keeping a game.** A started game is removed only when its saved time of use is over 30 days ago.
+  Each accepted move or `say` sets that time. So does the change that `resume` saves, which makes no
+  news and changes nothing else at that table. It's only tested that an accepted `resume` saves that
+  change and a refused one doesn't, that the times come from the server's clock, and that unused
+  tables do go.
 - **Scoring.** A throw is a spill exactly when it's over the limit, and a spill is worth no yards. A
   finish gives each racer the ribbons for their place, a job costs its price, and weddings neither
   make nor lose coins. The standings give each family its ribbons and its own sleds' points, and
@@ -134,7 +141,9 @@ test/play.py plays 24 games at once against the built server, and then 24 with o
 
 Each form of each command is written out, with random names, and has to be read back as the same
 request. A short line of sample words has to be refused, or else read with nothing dropped or added.
-Ten more random games try `hurry` on each side of its two time limits.
+Ten more random games try `hurry` on each side of its two time limits, and six check every family's
+recap after every command. Random bursts of `new`, `join` and `resume` are checked against their
+limits, and random stops and runs of the server against which tables should be left.
 
 ## The code
 
