@@ -6,37 +6,15 @@ import server/scenarios {
   write_bytes_until,
 }
 import ./help
+import ./scenes/helpers {
+  game_over, Key, key_in, no_longer_seated, no_such_table, not_started, receive, seat, send,
+  start_alone, start_game, trio, trio_sends, visit, wrong_key,
+}
 
 with scenarios
 
 fn with_server(scenario: fn()) {
   scenarios.run(main, settings: ["--listen", "127.0.0.1:8090"], scenario)
-}
-
-// Sends a line on the named connection, which stays open, and returns what arrives.
-fn send(connection: Str, line: Str) -> Text {
-  write_bytes(connection, "{line}\n", 1s).bytes().utf8_lossy()
-}
-
-fn receive(connection: Str) -> Text { write_bytes(connection, "", 1s).bytes().utf8_lossy() }
-
-data Key { code: Text, resume_line: Text }
-
-fn key_in(greeting: Str) -> Key {
-  line = greeting.lines().first_where(line => line.starts_with("  resume ")) else panic("no key")
-  Key { code: line.words().get(1) else panic("no code"), resume_line: line.trim() }
-}
-
-// Seats each family on a connection of the same name, and reads what they've been sent.
-fn seat(families: [Str]) -> List<Key> {
-  var keys = [key_in(send(families[0], "new {families[0]}"))] + List<Key>()
-  for family in families[1..] {
-    keys.push(key_in(send(family, "join {keys[0].code} {family}")))
-  }
-
-  for family in families { _ = receive(family) }
-
-  keys
 }
 
 test "a player opens a table, and a typing mistake doesn't end the connection" {
@@ -66,7 +44,7 @@ test "only a seat's key gets it back, even after a power failure" {
     start([])
 
     code = keys[0].code
-    expect send("thief", "resume {code} 00").ends_with("Sorry, that key doesn't fit that table.\n")
+    expect send("thief", "resume {code} 00").ends_with(wrong_key)
     expect send("thief", "join {code} BIRCH").starts_with("Sorry, that table already has")
     expect send("back", keys[1].resume_line).contains("Welcome back, Birch family.")
     expect send("back", "say Here") == "[Birch] Here\n"
@@ -77,12 +55,12 @@ test "leaving frees a seat on each of its connections, and the last to leave clo
   with_server(() => {
     keys = seat(["alder", "birch"])
     _ = send("phone", keys[1].resume_line)
-    expect send("birch", "leave") == "You are no longer at a table.\n"
-    expect receive("phone") == "You are no longer at a table.\n"
+    expect send("birch", "leave") == no_longer_seated
+    expect receive("phone") == no_longer_seated
     expect receive("alder") == "The Birch family leaves the table.\n"
 
     _ = send("alder", "leave")
-    expect send("alder", keys[0].resume_line) == "Sorry, there's no table with that code.\n"
+    expect send("alder", keys[0].resume_line) == no_such_table
   })
 }
 
@@ -96,24 +74,6 @@ test "when three players reach for the last seat at once, one gets it" {
     expect replies.count(reply => reply.contains("You are the")) == 1
     expect replies.count(reply => reply.contains("that table is full")) == 2
   })
-}
-
-const trio: List<Str> = ["alder", "birch", "cedar"]
-
-// Each of the three sends this line. Returns all that the first of them is then sent.
-fn trio_sends(line: Str) -> Text {
-  seen = trio.map(family => send(family, line))[0] + receive("alder")
-  for family in trio[1..] { _ = receive(family) }
-
-  seen
-}
-
-fn start_game() -> List<Key> {
-  keys = seat(trio)
-  _ = send("alder", "start")
-  for family in trio[1..] { _ = receive(family) }
-
-  keys
 }
 
 // Finds one of the family's sleds, and a child to come, in what it's shown at the wills.
@@ -130,7 +90,7 @@ test "a game needs three families, and takes no more once it has started" {
     code = seat(["alder", "birch"])[0].code
     expect send("alder", "start")
       == "Sorry, it takes at least 3 families. `invite FAMILY` seats one that the computer plays.\n"
-    expect send("alder", "race") == "Sorry, the game hasn't started.\n"
+    expect send("alder", "race") == not_started
     _ = send("cedar", "join {code} cedar")
     expect send("birch", "start").contains("=== Winter of 1905")
     expect receive("cedar").contains("\n> race")
@@ -208,7 +168,7 @@ test "a game runs through four generations, and ends with every sled's story and
     ending = trio_sends("rest")
     expect ending.count("~~~ The story of") == 6
     expect ending.contains(send("birch", "scores")) and ending.ends_with("!\n")
-    expect send("alder", "race") == "Sorry, the game is over.\n"
+    expect send("alder", "race") == game_over
   })
 }
 
@@ -219,7 +179,7 @@ test "a slow family is warned, has a minute, is played for, and can come back" {
     for family in ["birch", "alder"] { _ = send(family, "race") }
     expect send("alder", "hurry").starts_with("Hurry up, Cedar!")
     wait(55s)
-    expect send("alder", "hurry") == "Sorry, their minute isn't up yet.\n"
+    expect send("alder", "hurry") == too_soon
     wait(5s)
     expect send("alder", "hurry").starts_with("The Cedar family is away.\n")
 
@@ -348,9 +308,7 @@ test "a family that answers a warning in time isn't made away" {
 test "a game stands still when everyone has left, and their keys still work" {
   with_server(() => {
     keys = start_game()
-    for family in trio {
-      expect send(family, "leave").ends_with("You are no longer at a table.\n")
-    }
+    for family in trio { expect send(family, "leave").ends_with(no_longer_seated) }
 
     expect send("alder", keys[0].resume_line).contains("The course in 1905:")
     expect send("alder", "race").ends_with("> roll 1, 2, 3 or 4.\n")
@@ -363,7 +321,7 @@ test "an unused table closes after a day, and an unused game after thirty" {
     _ = seat(["dahl"])
     move_clock(day * 29)
     wait(61m, jumps: 5)
-    expect receive("dahl") == "You are no longer at a table.\n"
+    expect receive("dahl") == no_longer_seated
     expect send("alder", "say Still here") == "[Alder] Still here\n"
 
     move_clock(day * 29)
@@ -371,7 +329,7 @@ test "an unused table closes after a day, and an unused game after thirty" {
     expect receive("alder") == ""
     move_clock(day)
     wait(61m, jumps: 5)
-    expect receive("alder") == "You are no longer at a table.\n"
+    expect receive("alder") == no_longer_seated
   })
 }
 
@@ -505,7 +463,7 @@ test "a dismissed family's seat is free, and the table closes when its last pers
       .contains("At table {code}: Birch (computer), Cedar (computer), Dahl (computer), Elm.\n")
     expect send("elm", "dismiss Dahl") == "The Dahl family leaves the table.\n"
     _ = send("elm", "leave")
-    expect send("elm", "join {code} Elm") == "Sorry, there's no table with that code.\n"
+    expect send("elm", "join {code} Elm") == no_such_table
   })
 }
 
@@ -536,14 +494,6 @@ test "a lone player is told about `invite`, and `help` has the other new words" 
   })
 }
 
-// Alder opens a table, invites Birch and Cedar, and starts. Returns what the start brings.
-fn start_alone() -> Text {
-  _ = seat(["alder"])
-  for family in ["Birch", "Cedar"] { _ = send("alder", "invite {family}") }
-
-  send("alder", "start")
-}
-
 test "one person plays a whole game with two computer families, and never waits" {
   with_server(() => {
     var shown = start_alone()
@@ -567,7 +517,7 @@ test "one person plays a whole game with two computer families, and never waits"
 test "autoplay plays nothing while every person is away, and is only for a game in progress" {
   with_server(() => {
     _ = seat(["dahl"])
-    expect send("dahl", "autoplay") == "Sorry, the game hasn't started.\n"
+    expect send("dahl", "autoplay") == not_started
 
     workshop = start_alone()
     expect send("alder", "autoplay") == "The computer plays for the Alder family.\n"
@@ -581,7 +531,7 @@ test "autoplay plays nothing while every person is away, and is only for a game 
       for line in ["rest", "rest", "rest", "seal"] { _ = send("alder", line) }
     }
 
-    expect send("alder", "autoplay") == "Sorry, the game is over.\n"
+    expect send("alder", "autoplay") == game_over
   })
 }
 
@@ -711,7 +661,7 @@ test "after a restart, each family can take back its own job, and no other" {
 test "`undo` is only for a family that's still in the workshop" {
   with_server(() => {
     _ = seat(["dahl"])
-    expect send("dahl", "undo") == "Sorry, the game hasn't started.\n"
+    expect send("dahl", "undo") == not_started
 
     _ = start_game()
     mend_heirloom("alder")
@@ -728,7 +678,7 @@ test "`undo` is only for a family that's still in the workshop" {
       for line in ["seal", "rest", "rest", "rest"] { _ = trio_sends(line) }
     }
 
-    expect send("alder", "undo") == "Sorry, the game is over.\n"
+    expect send("alder", "undo") == game_over
   })
 }
 
@@ -777,17 +727,6 @@ test "when a rival and two of my connections type `undo` at once, each job is re
 }
 
 // ## How long a table is kept
-
-const no_such_table = "Sorry, there's no table with that code.\n"
-const wrong_key = "Sorry, that key doesn't fit that table.\n"
-
-// Sends lines on a new connection, which then quits. Returns the whole of their replies.
-fn visit(lines: Str) -> Text {
-  _ = receive("visitor")
-  reply = write_bytes_until("visitor", "{lines}\nquit\n", 10s, so_far => so_far.is_closed())
-  close("visitor")
-  reply.bytes().utf8_lossy().strip_suffix("Goodbye.\n") else panic("the replies were cut short")
-}
 
 test "`resume` keeps a game for thirty days more, even across a crash" {
   with_server(() => {

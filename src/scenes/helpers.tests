@@ -1,0 +1,74 @@
+// What the scenes share. A scene runs the real main on a simulated network, disk and clock.
+import server/scenarios { close, write_bytes, write_bytes_until }
+
+// ## Replies
+
+pub const no_such_table = "Sorry, there's no table with that code.\n"
+pub const wrong_key = "Sorry, that key doesn't fit that table.\n"
+pub const no_longer_seated = "You are no longer at a table.\n"
+pub const not_started = "Sorry, the game hasn't started.\n"
+pub const game_over = "Sorry, the game is over.\n"
+
+// ## Connections
+
+// Sends a line on the named connection, which stays open, and returns what arrives.
+pub fn send(connection: Str, line: Str) -> Text {
+  write_bytes(connection, "{line}\n", 1s).bytes().utf8_lossy()
+}
+
+pub fn receive(connection: Str) -> Text { write_bytes(connection, "", 1s).bytes().utf8_lossy() }
+
+// Sends lines on a new connection, which then quits. Returns the whole of their replies.
+pub fn visit(lines: Str) -> Text {
+  _ = receive("visitor")
+  reply = write_bytes_until("visitor", "{lines}\nquit\n", 10s, so_far => so_far.is_closed())
+  close("visitor")
+  reply.bytes().utf8_lossy().strip_suffix("Goodbye.\n") else panic("the replies were cut short")
+}
+
+// ## Tables
+
+pub data Key { code: Text, resume_line: Text }
+
+pub fn key_in(greeting: Str) -> Key {
+  line = greeting.lines().first_where(line => line.starts_with("  resume ")) else panic("no key")
+  Key { code: line.words().get(1) else panic("no code"), resume_line: line.trim() }
+}
+
+// Seats each family on a connection of the same name, and reads what they've been sent.
+pub fn seat(families: [Str]) -> List<Key> {
+  var keys = [key_in(send(families[0], "new {families[0]}"))] + List<Key>()
+  for family in families[1..] {
+    keys.push(key_in(send(family, "join {keys[0].code} {family}")))
+  }
+
+  for family in families { _ = receive(family) }
+
+  keys
+}
+
+pub const trio: List<Str> = ["alder", "birch", "cedar"]
+
+// Each of the three sends this line. Returns all that the first of them is then sent.
+pub fn trio_sends(line: Str) -> Text {
+  seen = trio.map(family => send(family, line))[0] + receive("alder")
+  for family in trio[1..] { _ = receive(family) }
+
+  seen
+}
+
+pub fn start_game() -> List<Key> {
+  keys = seat(trio)
+  _ = send("alder", "start")
+  for family in trio[1..] { _ = receive(family) }
+
+  keys
+}
+
+// Alder opens a table, invites Birch and Cedar, and starts. Returns what the start brings.
+pub fn start_alone() -> Text {
+  _ = seat(["alder"])
+  for family in ["Birch", "Cedar"] { _ = send("alder", "invite {family}") }
+
+  send("alder", "start")
+}
