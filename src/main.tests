@@ -7,8 +7,9 @@ import server/scenarios {
 }
 import ./help
 import ./scenes/helpers {
-  game_over, Key, key_in, no_longer_seated, no_such_table, not_started, receive, seat, send,
-  start_alone, start_game, trio, trio_sends, visit, wrong_key,
+  attic_sled, parents_in, rest_three_winters, sled_owner_in, game_over, Key, key_in,
+  no_longer_seated, no_such_table, not_started, receive, seat, send, start_alone, start_game, trio,
+  all_send, visit, wrong_key,
 }
 
 with scenarios
@@ -76,15 +77,6 @@ test "when three players reach for the last seat at once, one gets it" {
   })
 }
 
-// Finds one of the family's sleds, and a child to come, in what it's shown at the wills.
-fn sled_and_heir_in(shown: Str) -> (Text, Text) {
-  view = shown.lines()
-  sled =
-    view.first_where(line => line.contains(" is left to "))?.words().first() else panic("no sled")
-  heir = view.last_where(line => line.contains(" will have "))?.words().get(4) else panic("no heir")
-  (sled, heir.trim_suffix(","))
-}
-
 test "a game needs three families, and takes no more once it has started" {
   with_server(() => {
     code = seat(["alder", "birch"])[0].code
@@ -103,7 +95,7 @@ test "a game needs three families, and takes no more once it has started" {
 test "each player is asked for their move, and told who is holding things up" {
   with_server(() => {
     _ = start_game()
-    expect trio_sends("race").ends_with("> roll 1, 2, 3 or 4.\n")
+    expect all_send("race").ends_with("> roll 1, 2, 3 or 4.\n")
     expect send("alder", "roll 2").ends_with("picks up 2 dice.\nWaiting for Birch, Cedar.\n")
     expect receive("birch") == ""
     expect send("birch", "look").ends_with("> roll 1, 2, 3 or 4.\n")
@@ -131,7 +123,7 @@ test "each command that only reads shows the thing that it names" {
 test "when all three roll at once, the stretch is run once, and all see the same throws" {
   with_server(() => {
     _ = start_game()
-    _ = trio_sends("race")
+    _ = all_send("race")
     replies = simulate(only: [], () => tasks.map(trio, family => send(family, "roll 1")))
     throws = List.filled_by(3, at => {
       seen = replies[at] + receive(trio[at])
@@ -160,12 +152,11 @@ test "a game runs through four generations, and ends with every sled's story and
     _ = start_game()
     expect send("alder", "story zephyr") == "Sorry, there's no sled called Zephyr.\n"
     for generation in 1..=3 {
-      for _ in 0..3 { _ = trio_sends("rest") }
-      expect trio_sends("seal").contains("generation {generation + 1} of 4")
+      _ = rest_three_winters()
+      expect all_send("seal").contains("generation {generation + 1} of 4")
     }
 
-    for _ in 0..2 { _ = trio_sends("rest") }
-    ending = trio_sends("rest")
+    ending = rest_three_winters()
     expect ending.count("~~~ The story of") == 6
     expect ending.contains(send("birch", "scores")) and ending.ends_with("!\n")
     expect send("alder", "race") == game_over
@@ -212,12 +203,12 @@ data Warned { at: Moment, keys: List<Key>, sled: Text, heir: Text }
 // Alder and Birch seal their plans, and Alder's `hurry` warns Cedar.
 fn warn_cedar_at_wills() -> Warned {
   keys = start_game()
-  for _ in 0..3 { _ = trio_sends("rest") }
-  (sled, heir) = sled_and_heir_in(send("cedar", "look"))
+  _ = rest_three_winters()
+  owner = sled_owner_in(send("cedar", "look"), "Cedar")
   for family in ["birch", "alder"] { _ = send(family, "seal") }
 
   expect send("alder", "hurry") == warning_to_cedar
-  Warned { at: Clock.now(), keys, sled, heir }
+  Warned { at: Clock.now(), keys, sled: owner.sleds[0], heir: owner.children[0] }
 }
 
 // Returns what arrives for this line, without any news from before it.
@@ -348,8 +339,10 @@ test "one address can open only so many tables, and one seat can talk only so fa
 test "a will is shown to the family that wrote it, and to the others only when it's read" {
   with_server(() => {
     _ = start_game()
-    for _ in 0..2 { _ = trio_sends("rest") }
-    (sled, heir) = sled_and_heir_in(trio_sends("rest"))
+    shown = rest_three_winters()
+    sled = sled_owner_in(shown, "Alder").sleds[0]
+    heir = sled_owner_in(shown, "Cedar").children[0]
+    expect shown.contains("{sled} is left to the nearest young relative.")
     will = "{sled} is left to {heir}."
 
     expect send("alder", "will {sled} {heir}") == "{will}\n"
@@ -373,16 +366,11 @@ fn snoop(family: Str, lines: [Text], key: Key, new_connection: Str) -> List<Text
 test "a rival's answers, refusals and recap are the same once I've made my plans" {
   with_server(() => {
     keys = start_game()
-    for _ in 0..2 { _ = trio_sends("rest") }
-
-    // Each family has one such row, as in "Ada Alder will have Finn, and owns Comet".
-    rows = trio_sends("rest")
-      .replace(",", "")
-      .lines()
-      .filter(line => line.contains(" owns "))
-      .map(line => line.words().map(word => "{word}"))
-    (owners, heirs, sleds) =
-      (rows.map(row => row[0]), rows.map(row => row[4]), rows.map(row => row[row.size - 1]))
+    shown = rest_three_winters()
+    parents = ["Alder", "Birch", "Cedar"].map(family => sled_owner_in(shown, family))
+    owners = parents.map(parent => parent.name)
+    heirs = parents.map(parent => parent.children[0])
+    sleds = parents.map(parent => parent.sleds[0])
     probes: List<Text> = [
       "will {sleds[1]} {heirs[2]}",
       "court {owners[2]} 1",
@@ -528,7 +516,8 @@ test "autoplay plays nothing while every person is away, and is only for a game 
     expect workshop.ends_with(shown) and shown.contains("The Alder family: 4 coins")
 
     for _ in 0..4 {
-      for line in ["rest", "rest", "rest", "seal"] { _ = send("alder", line) }
+      _ = rest_three_winters(["alder"])
+      _ = send("alder", "seal")
     }
 
     expect send("alder", "autoplay") == game_over
@@ -572,15 +561,16 @@ test "when the last two type `autoplay` and `race` at once, the computer moves o
 test "autoplay lasts through `quit` and a restart, keeps my will, and ends with `back`" {
   with_server(() => {
     keys = start_game()
-    for _ in 0..2 { _ = trio_sends("rest") }
+    for _ in 0..2 { _ = all_send("rest") }
 
     // This leaves Cedar with a second sled in use, and 2 coins.
     riders = send("cedar", "look").lines().first_where(line => line.starts_with("  Riders: "))
     _ = send("cedar", "build Zephyr {riders?.words().get(1) else panic("no rider")}")
-    _ = trio_sends("rest")
+    _ = all_send("rest")
     shown = send("cedar", "look")
-    (sled, _) = sled_and_heir_in(shown)
-    (ada, children) = (children_to_come(shown, "Alder")[0], children_to_come(shown, "Cedar"))
+    sled = sled_owner_in(shown, "Cedar").sleds[0]
+    ada = parents_in(shown, "Alder")[0].children[0]
+    children = parents_in(shown, "Cedar").flat_map(parent => parent.children)
 
     for line in ["will {sled} {ada}", "autoplay", "quit"] { _ = send("cedar", line) }
     expect receive(each("alder", "birch")) == "The computer plays for the Cedar family.\n"
@@ -604,14 +594,6 @@ test "autoplay lasts through `quit` and a restart, keeps my will, and ends with 
   })
 }
 
-// Reads rows such as "Ada Alder will have Finn and Bo, and owns Comet".
-fn children_to_come(shown: Str, family: Str) -> List<Text> {
-  shown.lines()
-    .filter(line => line.words().get(1) == family and line.contains(" will have "))
-    .filter_map(line => line.cut(',').0.cut_text(" will have ").1)
-    .flat_map(names => names.split_text(" and ").map(name => "{name}"))
-}
-
 // ## Taking back a job
 
 const taken_back = "The Alder family takes back its last job.\n"
@@ -619,8 +601,7 @@ const no_job = "Sorry, you have no job to take back this winter.\n"
 
 // The family mends the left runner of the sled in its attic, and all three read the news.
 fn mend_heirloom(family: Str) {
-  row = send(family, "look").lines().first_where(line => line.contains("(in the attic)"))
-  sled = row?.words().first() else panic("no sled")
+  sled = attic_sled(family)
   expect send(family, "mend {sled} left").starts_with("You have 3 coins left.\n")
   for listener in trio { _ = receive(listener) }
 }
@@ -669,13 +650,14 @@ test "`undo` is only for a family that's still in the workshop" {
     expect send("alder", "undo") == "Sorry, you've already left the workshop.\n"
 
     elsewhere = "Sorry, that's for the workshop, before a race.\n"
-    _ = trio_sends("race")
+    _ = all_send("race")
     expect send("alder", "undo") == elsewhere
-    for line in ["roll 1", "roll 1", "roll 1", "rest"] { _ = trio_sends(line) }
-    expect trio_sends("rest").contains("\n> will") and send("alder", "undo") == elsewhere
+    for line in ["roll 1", "roll 1", "roll 1", "rest"] { _ = all_send(line) }
+    expect all_send("rest").contains("\n> will") and send("alder", "undo") == elsewhere
 
     for _ in 0..3 {
-      for line in ["seal", "rest", "rest", "rest"] { _ = trio_sends(line) }
+      _ = all_send("seal")
+      _ = rest_three_winters()
     }
 
     expect send("alder", "undo") == game_over
@@ -1006,9 +988,7 @@ test "after sealing and hanging up, I still hear the wills read" {
     five = trio + ["dahl", "elm"]
     keys = seat(five)
     _ = send("alder", "start")
-    for _ in 0..3 {
-      for family in five { _ = send(family, "rest") }
-    }
+    _ = rest_three_winters(five)
 
     // A second connection of Birch's only listens.
     for line in ["", keys[1].resume_line] { _ = send("watcher", line) }
@@ -1087,8 +1067,7 @@ const second_thoughts = "On second thoughts, the last repair to its left runner 
 
 // Alder types these lines, with SLED for the sled in the attic. Returns its story for 1905.
 fn story_after(lines: [Str]) -> List<Text> {
-  row = send("alder", "look").lines().first_where(line => line.contains("(in the attic)"))
-  sled = row?.words().first() else panic("no sled")
+  sled = attic_sled("alder")
   for line in lines {
     expect not send("alder", line.replace("SLED", sled)).contains("Sorry")
   }

@@ -49,14 +49,6 @@ pub fn seat(families: [Str]) -> List<Key> {
 
 pub const trio: List<Str> = ["alder", "birch", "cedar"]
 
-// Each of the three sends this line. Returns all that the first of them is then sent.
-pub fn trio_sends(line: Str) -> Text {
-  seen = trio.map(family => send(family, line))[0] + receive("alder")
-  for family in trio[1..] { _ = receive(family) }
-
-  seen
-}
-
 pub fn start_game() -> List<Key> {
   keys = seat(trio)
   _ = send("alder", "start")
@@ -71,4 +63,55 @@ pub fn start_alone() -> Text {
   for family in ["Birch", "Cedar"] { _ = send("alder", "invite {family}") }
 
   send("alder", "start")
+}
+
+// ## Playing
+
+// Each family sends this line. Returns all that the first of them is then sent.
+pub fn all_send(line: Str, families: [Str] = trio) -> Text {
+  seen = families.map(family => send(family, line))[0] + receive(families[0])
+  for family in families[1..] { _ = receive(family) }
+
+  seen
+}
+
+// Leads to the wills, or to the game's end. Returns what the last winter brings the first family.
+pub fn rest_three_winters(families: [Str] = trio) -> Text {
+  for _ in 0..2 { _ = all_send("rest", families) }
+
+  all_send("rest", families)
+}
+
+// ## Reading what a player is shown
+
+pub fn attic_sled(connection: Str) -> Text {
+  shown = send(connection, "look")
+  row = shown.lines().first_where(line => line.contains("(in the attic)"))
+  row?.words().first() else panic("no sled is in the attic")
+}
+
+// A row at the wills, such as "Ada Alder will have Finn and Bo, and owns Comet".
+pub data Parent { name: Text, children: List<Text>, sleds: List<Text> }
+
+pub fn parents_in(shown: Str, family: Str) -> List<Parent> {
+  shown.lines().filter_map(line => {
+    (who, rest) = line.cut_text(" will have ")
+    (children, sleds) = (try rest).cut_text(", and owns ")
+    if who.words().get(1) != family { return none }
+    Parent {
+      name: try who.words().first(),
+      children: listed_names(children),
+      sleds: listed_names(sleds else ""),
+    }
+  })
+}
+
+fn listed_names(list: Str) -> List<Text> {
+  list.words().filter(word => word != "and").map(name => "{name}")
+}
+
+// The first of the family's parents who owns a sled.
+pub fn sled_owner_in(shown: Str, family: Str) -> Parent {
+  parents_in(shown, family).first_where(parent => not parent.sleds.is_empty())
+    else panic("no parent owns a sled")
 }
