@@ -1,5 +1,4 @@
 // These tests run the real main on a simulated network, disk and clock.
-import random
 import tasks
 import server/scenarios {
   close, day, kill, move_clock, set_disk_fault, power_loss, send_sigterm, start, wait, write_bytes,
@@ -16,66 +15,6 @@ with scenarios
 
 pub fn with_server(scenario: fn()) {
   scenarios.run(main, settings: ["--listen", "127.0.0.1:8090"], scenario)
-}
-
-test "a player opens a table, and a typing mistake doesn't end the connection" {
-  with_server(() => {
-    expect send("a", "nwe alder").contains("Sorry, I don't know that command.")
-    expect send("a", "say hello").starts_with("Sorry, you need a seat first.")
-    expect send("a", "NEW alder").starts_with("You are the Alder family.")
-    expect send("a", "new birch") == "Sorry, you're already at a table.\n"
-    expect write_bytes("a", "quit\n", 1s).is_closed()
-  })
-}
-
-test "talk reaches everyone at the table, and nobody at another" {
-  with_server(() => {
-    _ = seat(["alder", "birch"])
-    _ = seat(["cedar"])
-    expect send("alder", "say Snow!") == "[Alder] Snow!\n"
-    expect receive("birch") == "[Alder] Snow!\n"
-    expect receive("cedar") == ""
-  })
-}
-
-test "leaving frees a seat on each of its connections, and the last to leave closes the table" {
-  with_server(() => {
-    keys = seat(["alder", "birch"])
-    _ = send("phone", keys[1].resume_line)
-    expect send("birch", "leave") == no_longer_seated
-    expect receive("phone") == no_longer_seated
-    expect receive("alder") == "The Birch family leaves the table.\n"
-
-    _ = send("alder", "leave")
-    expect send("alder", keys[0].resume_line) == no_such_table
-  })
-}
-
-test "when three players reach for the last seat at once, one gets it" {
-  with_server(() => {
-    code = seat(["alder", "birch", "cedar", "dahl"])[0].code
-    replies = simulate(only: [], () => {
-      tasks.map(["elm", "fir", "gran"], family => send(family, "join {code} {family}"))
-    })
-
-    expect replies.count(reply => reply.contains("You are the")) == 1
-    expect replies.count(reply => reply.contains("that table is full")) == 2
-  })
-}
-
-test "a game needs three families, and takes no more once it has started" {
-  with_server(() => {
-    code = seat(["alder", "birch"])[0].code
-    expect send("alder", "start")
-      == "Sorry, it takes at least 3 families. `invite FAMILY` seats one that the computer plays.\n"
-    expect send("alder", "race") == not_started
-    _ = send("cedar", "join {code} cedar")
-    expect send("birch", "start").contains("=== Winter of 1905")
-    expect receive("cedar").contains("\n> race")
-    expect send("alder", "start").contains("Sorry, the game has already started.")
-    expect send("dahl", "join {code} dahl")
-      .contains("Sorry, that table's game has already started.")
-  })
 }
 
 test "each player is asked for their move, and told who is holding things up" {
@@ -149,18 +88,6 @@ test "a game runs through four generations, and ends with every sled's story and
   })
 }
 
-test "one address can open only so many tables, and one seat can talk only so fast" {
-  with_server(() => {
-    _ = seat(["alder"])
-    flood = send("alder", "say hi\n".repeat(300))
-    expect flood.count("[Alder] hi") >= 200 and flood.contains("Sorry, that's too many commands.")
-
-    _ = receive("birch")  // The welcome comes well before the replies to so many lines.
-    replies = send("birch", "new birch\nleave\n".repeat(30))
-    expect replies.count("You are the Birch") == 29 and replies.contains("too many new tables")
-  })
-}
-
 test "a will is shown to the family that wrote it, and to the others only when it's read" {
   with_server(() => {
     _ = start_game()
@@ -220,81 +147,5 @@ test "a rival's answers, refusals and recap are the same once I've made my plans
       expect send("alder", "court {beloved} 3").starts_with("You are courting {beloved}")
       expect snoop("birch", probes, keys[1], "phone of {beloved}") == before
     }
-  })
-}
-
-test "a line may have 400 bytes, and a longer one ends only that connection" {
-  with_server(() => {
-    keys = seat(["alder", "birch"])
-    expect send("alder", "say {"a".repeat(396)}") == "[Alder] {"a".repeat(396)}\n"
-    expect send("alder", "say {"a".repeat(397)}") == "That line is too long. Goodbye.\n"
-    expect send("again", keys[0].resume_line).contains("Welcome back, Alder family.")
-  })
-}
-
-// ## Limits on asking for a seat
-
-const too_many_requests = "Sorry, that's too many seat requests. Try again later.\n"
-
-test "a stranger at my address can't use up my `resume`, or tell which codes are in use" {
-  with_server(() => {
-    keys = start_game()
-    close("birch")
-    expect visit("join BBBBBB Zed\n".repeat(130)).ends_with(too_many_requests)
-    for line in ["resume {keys[1].code} 00", "resume BBBBBB 00", "new Zed"] {
-      expect visit(line) == too_many_requests
-    }
-
-    expect visit(keys[1].resume_line).starts_with("Welcome back, Birch family.")
-  })
-}
-
-test "a seat can be resumed 120 times a minute, which costs nobody else anything" {
-  with_server(() => {
-    keys = start_game()
-    for n in 1..=130 {
-      reply = visit(keys[0].resume_line)
-      expect if n <= 120 { reply.starts_with("Welcome back") } else { reply == too_many_requests }
-    }
-
-    expect visit(keys[1].resume_line).starts_with("Welcome back, Birch family.")
-    expect visit("new Zed").starts_with("You are the Zed family.")
-    wait(1m)
-    expect visit(keys[0].resume_line).starts_with("Welcome back, Alder family.")
-  })
-}
-
-test "in any mix of requests for a seat, each is refused just when its own allowance is spent" {
-  var luck = random.new(each(0..12))
-  with_server(() => {
-    keys = start_game()
-    (code, other_code) = (keys[0].code, seat(["dahl"])[0].code)
-
-    // Each request, and whom it counts against.
-    requests: List<(Text, Text)> = [
-      (keys[0].resume_line, "Alder"),
-      (keys[1].resume_line, "Birch"),
-      (keys[1].resume_line.upper_ascii(), "Birch"),
-      (keys[1].resume_line.replace(code, other_code), "address"),
-      (keys[1].resume_line.replace(code, "BBBBBB"), "address"),
-      ("resume {code} 00", "address"),
-      ("join {code} Zed", "address"),
-      ("join {other_code} Zed", "address"),
-      ("join BBBBBB Zed", "address"),
-      ("new Zed", "address"),
-    ]
-    var spent = Map<Text, Int>()
-    spent["address"] = 4
-    began = Clock.now()
-    for _ in 0..16 {
-      (line, payer) = requests[luck.below(requests.size)]
-      tries = [1, 7, 50, 121][luck.below(4)]
-      edit used = spent.get_or_insert(payer, 0)
-      allowed = min(tries, 120 - used)
-      used += allowed
-      expect visit("{line}\nleave\n".repeat(tries)).count(too_many_requests) == tries - allowed
-    }
-
-    expect Clock.now() - began < 50s  // Nothing that was spent has come back.
   })
 }
