@@ -32,10 +32,68 @@ fn Table.everyone_plays(edit self, move: Move) {
   for family in @game.awaited() { @play(family, move) }
 }
 
+fn Table.types(edit self, family: Name, line: Str) {
+  some(:command(:play(move))) = protocol.parse(line) else panic("that isn't a move")
+  @play(family, move)
+}
+
+fn Table.autoplay(edit self, family: Name) { @game.start_autoplay(family, edit @turn) }
+
+fn court(beloved: Name, gift: Gift) -> Move { :court(Courtship { beloved, gift }) }
+
+// ## Setting a table up
+
+fn table_at_wills(seed: Int = 1, computers: [Name] = []) -> Table {
+  var table = Table(seed, computers: computers)
+  for _ in 0..3 { table.everyone_plays(:rest) }
+
+  table
+}
+
+// Puts a sled with this wear, for the family's eldest, in place of one that it has.
+fn Table.plant(edit self, family: Name, name: Name, in_place_of: Name, wear: [Int] = [0, 0, 0, 0]) {
+  var sled = Sled(name, :owner(@game.youngsters_of(family)[0].name, family), 1905)
+  for slot in Slot.all {
+    for _ in 0..wear[Int(slot)] { sled.knock(slot, 1905) }
+  }
+
+  @game.sled(in_place_of) = sled
+}
+
+fn Table.edit_cradle(edit self, at: Int, change: fn(edit Cradle)) {
+  change(edit @game.succession().cradles[at])
+}
+
+// ## Looking at a table
+
 fn Table.has_news(self, words: Str) -> Bool { @turn.news.any(line => line.contains(words)) }
 
 fn Table.heirloom(self, family: Name) -> Name { @game.sleds_of(family)[0].name }
 fn Table.new_sled(self, family: Name) -> Name { @game.sleds_of(family)[1].name }
+
+fn Table.youngest(self, family: Name) -> Name {
+  @game.riders_of(family).last()?.name else panic("no riders")
+}
+
+fn Table.wear(self, sled: Name) -> List<Int> { @game.sled(sled).parts.map(part => Int(part.wear)) }
+
+fn Table.age_of(self, name: Name) -> Int { @game.tree.person(name).age(@game.year) }
+
+fn Game.succession(self) -> edit Succession {
+  :wills(succession) = edit @phase else panic("it isn't time for wills")
+  succession
+}
+
+// The children to come whose parent is now in this family.
+fn Table.cradles(self, family: Name) -> List<Cradle> {
+  @game.succession().cradles.filter(cradle => @game.tree.person(cradle.parents[0]).family == family)
+}
+
+fn Table.parents(self, family: Name) -> Set<Name> {
+  Set.of(@cradles(family).map(cradle => cradle.parents[0]))
+}
+
+// ## Racing
 
 test "each family starts with three children, a sled for the eldest and another in the attic" {
   game = Table().game
@@ -126,10 +184,6 @@ test "an owner who has grown too big lends the sled to the next eldest" {
 
 // ## The workshop
 
-fn Table.youngest(self, family: Name) -> Name {
-  @game.riders_of(family).last()?.name else panic("no riders")
-}
-
 test "mending takes off one wear for a coin, and replacing gives up the original for two" {
   var table = Table()
   sled = table.heirloom("Alder")
@@ -193,21 +247,6 @@ test "a sled is fetched or built for a child, who then rides it" {
 }
 
 // ## Wills
-
-fn table_at_wills(seed: Int = 1, computers: [Name] = []) -> Table {
-  var table = Table(seed, computers: computers)
-  for _ in 0..3 { table.everyone_plays(:rest) }
-
-  table
-}
-
-// The children to come whose parent is now in this family.
-fn Table.cradles(self, family: Name) -> List<Cradle> {
-  :wills(succession) = @game.phase else panic("it isn't time for wills")
-  succession.cradles.filter(cradle => @game.tree.person(cradle.parents[0]).family == family)
-}
-
-fn Table.age_of(self, name: Name) -> Int { @game.tree.person(name).age(@game.year) }
 
 test "a sled goes to the first heir in its will who isn't too big, even in a rival family" (
   seed: Int,
@@ -315,8 +354,6 @@ test "a foster child isn't given the name of a child to come" {
 
 // ## Weddings
 
-fn court(beloved: Name, gift: Gift) -> Move { :court(Courtship { beloved, gift }) }
-
 test "a wedding carries a sled to the rival, unless its will brings it home" (
   seed: Int,
   has_will: Bool,
@@ -409,25 +446,9 @@ test "a family that's away spends nothing, and the will that it had written stan
 
 // ## Typed lines
 
-fn Table.types(edit self, family: Name, line: Str) {
-  some(:command(:play(move))) = protocol.parse(line) else panic("that isn't a move")
-  @play(family, move)
-}
-
-// Puts a new sled of this name, for Alder's eldest, in place of one that Alder started with.
-fn Table.give_alder(edit self, name: Name, in_place_of: Name) {
-  eldest = @game.youngsters_of("Alder")[0].name
-  @game.sled(in_place_of) = Sled(name, :owner(eldest, "Alder"), 1905)
-}
-
-fn Table.edit_cradle(edit self, at: Int, change: fn(edit Cradle)) {
-  :wills(succession) = edit @game.phase else panic("it isn't time for wills")
-  change(edit succession.cradles[at])
-}
-
 test "a will's third heir inherits when the first two are too big, ahead of a nearer relative" {
   var table = table_at_wills()
-  table.give_alder("Comet", in_place_of: table.new_sled("Alder"))
+  table.plant("Alder", "Comet", in_place_of: table.new_sled("Alder"))
   for at, name in ["Finn", "Bo", "Ada"] {
     table.edit_cradle(at + 1, cradle => cradle.name = names.parse(name))
   }
@@ -451,8 +472,8 @@ test "a will's third heir inherits when the first two are too big, ahead of a ne
 
 test "`race` with a sled enters it though it's the more worn, and `roll 4` throws four dice" {
   var table = Table()
-  table.give_alder("Comet", in_place_of: table.new_sled("Alder"))
-  table.give_alder("Gale", in_place_of: table.heirloom("Alder"))
+  table.plant("Alder", "Comet", in_place_of: table.new_sled("Alder"))
+  table.plant("Alder", "Gale", in_place_of: table.heirloom("Alder"))
   table.game.sled("Comet").knock(:left, 1905)
   table.types("Alder", "race Comet")
   expect table.has_news("Alder, aged 11, drags Comet up the hill.")
@@ -478,8 +499,6 @@ test "`court` with no gift needs no coins, and moves none" {
 
 // ## The computer
 
-fn Table.wear(self, sled: Name) -> List<Int> { @game.sled(sled).parts.map(part => Int(part.wear)) }
-
 // The news of what a family did in the workshop.
 fn Table.deeds(self, family: Name) -> List<Text> {
   @turn.news.filter(line => line.contains(" {family} family ") or line.contains(" {family}, aged"))
@@ -504,21 +523,11 @@ test "the computer waits for the last person, and then fetches and races in seat
     and race.racers.all(racer => racer.dice is none)
 }
 
-// Puts a sled with this wear, for the family's eldest, in place of one that it has.
-fn Table.plant(edit self, family: Name, name: Name, wear: [Int], in_place_of: Name) {
-  var sled = Sled(name, :owner(@game.youngsters_of(family)[0].name, family), 1905)
-  for slot in Slot.all {
-    for _ in 0..wear[Int(slot)] { sled.knock(slot, 1905) }
-  }
-
-  @game.sled(in_place_of) = sled
-}
-
 // The computer's Birch has Comet and then Gale, in the first workshop.
 fn birch_with(coins: Size, comet: [Int], gale: [Int]) -> Table {
   var table = Table(computers: ["Birch"])
-  table.plant("Birch", "Comet", comet, in_place_of: table.heirloom("Birch"))
-  table.plant("Birch", "Gale", gale, in_place_of: table.new_sled("Birch"))
+  table.plant("Birch", "Comet", in_place_of: table.heirloom("Birch"), wear: comet)
+  table.plant("Birch", "Gale", in_place_of: table.new_sled("Birch"), wear: gale)
   table.game.family("Birch").coins = coins
   table
 }
@@ -579,18 +588,13 @@ fn Table.set_totals(edit self, totals: [Int]) {
   }
 }
 
-fn Table.parents(self, family: Name) -> Set<Name> {
-  Set.of(@cradles(family).map(cradle => cradle.parents[0]))
-}
-
 // Has everyone seal in a copy of the table, with this seed. Returns the plans that are then made
 // for a family that's away.
 fn Table.plans_made(self, family: Name, seed: Int) -> Plans {
   var game = copy @game, turn = Turn(seed)
   for person in game.awaited() { _ = game.seal(person, edit turn) }
   game.play_for_absent(edit turn)
-  :wills(succession) = game.phase else panic("it isn't time for wills")
-  succession.plans_of(family)
+  game.succession().plans_of(family)
 }
 
 fn beloved_in(plans: Plans) -> Name { plans.courtship?.beloved else panic("nobody is courted") }
@@ -672,13 +676,11 @@ test "the computer passes over a leader who is too close a relative, and may cou
 
 // ## Autoplay
 
-fn Table.autoplay(edit self, family: Name) { @game.start_autoplay(family, edit @turn) }
-
 // Cedar has Comet and Gale, and 2 coins, at the first wills. One of Alder's children will be Ada.
 fn cedar_at_wills() -> Table {
   var table = table_at_wills()
-  table.plant("Cedar", "Comet", [0, 0, 0, 0], in_place_of: table.heirloom("Cedar"))
-  table.plant("Cedar", "Gale", [0, 0, 0, 0], in_place_of: table.new_sled("Cedar"))
+  table.plant("Cedar", "Comet", in_place_of: table.heirloom("Cedar"))
+  table.plant("Cedar", "Gale", in_place_of: table.new_sled("Cedar"))
   table.edit_cradle(0, cradle => cradle.name = "Ada")
   table.game.family("Cedar").coins = 2
   table
@@ -921,8 +923,7 @@ fn words_after(news: [Text], words: Str) -> List<Text>? {
 // words.
 fn expect_computer_plans(before: Table, family: Name, news: [Text]) -> List<Move> {
   game = before.game
-  :wills(succession) = game.phase else panic("it isn't time for wills")
-  own = succession.plans_of(family)
+  own = game.succession().plans_of(family)
   var added = List<Move>()
   for sled in game.sleds_of(family) {
     if sled.keeper is :attic(_) or not own.will_for(sled).is_empty() { continue }
