@@ -1,5 +1,4 @@
 import random
-import ./audit
 import ./protocol
 import ./referee { Referee }
 import ./scoring
@@ -39,7 +38,7 @@ fn Table.types(edit self, family: Name, line: Str) {
 
 fn Table.autoplay(edit self, family: Name) { @game.start_autoplay(family, edit @turn) }
 
-fn court(beloved: Name, gift: Gift) -> Move { :court(Courtship { beloved, gift }) }
+pub fn court(beloved: Name, gift: Gift) -> Move { :court(Courtship { beloved, gift }) }
 
 // ## Setting a table up
 
@@ -864,91 +863,6 @@ fn random_move(game: Game, family: Name, edit luck: random.Rng) -> Move {
   }
 }
 
-// Within a step, a move touches nothing of a rival's, and doesn't make their choice for them.
-fn expect_rivals_untouched(before: Game, after: Game, family: Name) {
-  for rival in before.family_names().filter(name => name != family) {
-    expect after.family(rival) == before.family(rival)
-    expect after.sleds_of(rival) == before.sleds_of(rival)
-    expect after.must_choose(rival) == before.must_choose(rival)
-  }
-}
-
-// Within a step, a rival is told nothing of a will or a courtship. They may learn that dice have
-// been picked up, but not how many.
-fn expect_rivals_told_nothing(before: Game, after: Table, family: Name, move: Move) {
-  var decoy = Table { game: before, turn: Turn(0) }
-  match move {
-    :will(..) | :court(_) => if before.family(family).is_away {
-      decoy.game.set_away([family], false, edit decoy.turn)
-    }
-    :roll(count) => decoy.play(family, :roll(count % 4 + 1))
-    :job(_) | :undo | :enter(..) | :rest | :seal => return
-  }
-
-  expect after.turn.news == decoy.turn.news
-  for rival in before.family_names().filter(name => name != family) {
-    expect views.prompt(after.game, rival) == views.prompt(decoy.game, rival)
-  }
-}
-
-// Checks where each sled went by the spec's words, given the wills as the players wrote them.
-fn expect_fair_inheritance(before: Game, after: Game, wills: Map<Name, List<Name>>) {
-  young = after.tree.everyone().filter(person => after.year - person.born <= 12)
-  for sled in before.sleds {
-    keeper = after.sled(sled.name).keeper
-    owner = sled.owner() else {
-      expect keeper == sled.keeper
-      continue
-    }
-
-    will = wills.get(sled.name) else []
-    named = will.filter_map(name => young.filter(person => person.name == name).first())
-    relatives = young
-      .filter(person => after.tree.kinship(owner, person.name) is not none)
-      .sorted_by(person => (after.tree.kinship(owner, person.name) else 0, person.born))
-    expect keeper == match (named + relatives).first() {
-      some(heir) => :owner(heir.name, heir.family)
-      none => :attic(after.tree.person(owner).family)
-    }
-  }
-}
-
-// Returns the words that follow these in the first line that has them, without punctuation.
-fn words_after(news: [Text], words: Str) -> List<Text>? {
-  rest = try news.filter_map(line => line.cut_text(words).1).first()
-  rest.words().map(word => "{word.trim_chars(ascii_set(",.\""))}")
-}
-
-// Reads in the news what the computer added to a family's plans, and checks it by the ticket's
-// words.
-fn expect_computer_plans(before: Table, family: Name, news: [Text]) -> List<Move> {
-  game = before.game
-  own = game.succession().plans_of(family)
-  var added = List<Move>()
-  for sled in game.sleds_of(family) {
-    if sled.keeper is :attic(_) or not own.will_for(sled).is_empty() { continue }
-    some([first, "or", "else", second, "or", "else", third]) =
-      words_after(news, "\"{sled.name} is left to ") else panic("it doesn't name three heirs")
-    heirs = [names.parse(first), names.parse(second), names.parse(third)]
-    expect heirs.sorted() == before.cradles(family).map(cradle => cradle.name).sorted()
-    added.push(:will(sled.name, heirs))
-  }
-
-  if own.courtship is not none { return added }
-  choices = scoring.standings(game)
-    .filter(score => score.family != family)
-    .flat_map(score => before.parents(score.family).keys().map(parent => (score.total(), parent)))
-    .filter(((_, parent)) => not game.suitors(family, parent).is_empty())
-  asked = words_after(news, " {family} proposes to ")
-    else words_after(news, " {family} family calls on ")
-    else words_after(news, " {family} family has nobody left who could marry ")
-  expect (asked is none) == choices.is_empty()
-
-  beloved = names.parse((asked else return added)[0])
-  expect choices.has((choices[0].0, beloved))
-  added + [court(beloved, min(game.family(family).coins, 3))]
-}
-
 // Returns the move that was accepted, if any. Unruly players also come and go, move when they
 // haven't been asked to, and repeat moves from earlier in the game.
 fn Table.act_at_random(
@@ -992,54 +906,16 @@ fn play_at_random(seed: Int, is_unruly: Bool, has_computer: Bool = false) {
   }
 
   var table = Table(seed, families, computers)
-  var referee = Referee(table.game, computers), wills = Map<Name, List<Name>>()
+  var referee = Referee(table.game, computers)
   var past: List<Move> = [:court(none), :enter(none, none)]
   while table.game.phase is not :over {
     before = copy table.game
     accepted = table.act_at_random(is_unruly, has_computer, past, edit luck)
-    after = table.game
-    if accepted is some((family, move)) {
-      past.push(move)
-      referee.note(family, move)
-      if move is :will(sled, heirs) { wills[sled] = heirs }
-      if after.step == before.step {
-        expect_rivals_untouched(before, after, family)
-        expect_rivals_told_nothing(before, table, family, move)
-      } else {
-        expect move is not :job(_) | :undo | :will(..) | :court(_)
-      }
-    }
-
-    for family in after.families.filter(family => family.is_on_autoplay).map(it => it.name) {
-      expect not after.awaited().has(family)
-      if before.phase is :wills(_) and after.step != before.step and before.must_choose(family) {
-        for move in expect_computer_plans(
-          Table { ..table, game: before },
-          family,
-          table.turn.news,
-        ) {
-          referee.note(family, move)
-          if move is :will(sled, heirs) { wills[sled] = heirs }
-        }
-      }
-    }
-
-    expect audit.has_each_sled_in_one_place(after) and audit.keeps_every_story(before, after)
-    for line in table.turn.news { referee.hear(line, after) }
-    referee.expect_same_books(after)
-    if after.step == before.step { continue }
-
-    referee.expect_same_scores(after)
-    if before.phase is :wills(_) {
-      expect_fair_inheritance(before, after, wills)
-      wills.clear()
-    }
+    if accepted is some((_, move)) { past.push(move) }
+    referee.judge(before, accepted, table.game, table.turn.news)
   }
 
-  expect table.game.year == 1997
-  ending = views.prompt(table.game, "Alder")
-  referee.expect_same_ending(ending)
-  for sled in table.game.sleds { expect ending.has("~~~ The story of {sled.name} ~~~") }
+  referee.judge_ending(table.game)
 }
 
 test "whatever the families try, the game ends and its rules hold" {
@@ -1068,9 +944,10 @@ test "in any run of jobs and undos, just the fair undos are accepted, and none g
 ) {
   var table = Table(seed), referee = Referee(table.game, []), luck = random.stream(seed, 1)
   for _ in 0..2 {
+    before = copy table.game
     table.turn = Turn(luck.next())
     table.everyone_plays(:rest)
-    for line in table.turn.news { referee.hear(line, table.game) }
+    referee.judge(before, none, table.game, table.turn.news)
   }
 
   for _ in 0..120 {
@@ -1078,14 +955,12 @@ test "in any run of jobs and undos, just the fair undos are accepted, and none g
     move = random_move(table.game, family, edit luck)
     if move is not :job(_) | :undo { continue }
     before = copy table.game
+    table.turn = Turn(seed)
     is_accepted = table.refusal(family, move) is none
     if move is :undo { expect is_accepted == referee.has_undo(family) }
     if not is_accepted { continue }
 
-    referee.note(family, move)
-    referee.expect_same_books(table.game)
+    referee.judge(before, (family, move), table.game, table.turn.news)
     referee.expect_same_scores(table.game)
-    expect_rivals_untouched(before, table.game, family)
-    expect audit.keeps_every_story(before, table.game)
   }
 }

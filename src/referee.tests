@@ -1,10 +1,13 @@
 // A referee for the random games, who keeps the books by the words of `rules` and `help`. They hear
 // the moves and the news, and work out every coin, ribbon, part and point without the game's code.
-// They also work out what the computer should do in the workshop and on the hill.
-import ./game { Courtship, Game, Job, Move }
+// They also work out who should inherit, and what the computer should do.
+import ./audit
+import ./game { court, Courtship, Cradle, Game, Job, Move, Succession }
 import ./hills { Terrain }
 import ./names { Name }
+import ./scoring
 import ./sleds { Keeper, Part, Slot }
+import ./turn { Turn }
 import ./views
 
 type Entry {
@@ -42,6 +45,7 @@ pub type Referee {
   terrain: Terrain = :meadow,
   riders: Map<Name, Rider> = Map(),          // By family.
   courtships: Map<Name, Courtship> = Map(),  // By family.
+  wills: Map<Name, List<Name>> = Map(),      // By sled.
   undoable: Map<Name, Undoable> = Map(),     // By family.
   autoplayed: Set<Name>,
 }
@@ -67,10 +71,60 @@ pub fn Referee.new(game: Game, computers: [Name]) -> Referee {
   referee
 }
 
+// ## Judging
+
+// A family, and a move of theirs that the game has accepted.
+pub type Played = (Name, Move)
+
+// Follows one command, which took the game from `before` to `after` and made this news.
+pub fn Referee.judge(edit self, before: Game, played: Played?, after: Game, news: [Text]) {
+  has_moved_on = after.step != before.step
+  if played is some((family, move)) {
+    @note(family, move)
+    if has_moved_on {
+      expect move is not :job(_) | :undo | :will(..) | :court(_)
+    } else {
+      expect_rivals_untouched(before, after, family)
+      expect_rivals_told_nothing(before, (family, move), after, news)
+    }
+  }
+
+  for family in after.families.filter(family => family.is_on_autoplay).map(it => it.name) {
+    expect not after.awaited().has(family)
+    if has_moved_on and before.phase is :wills(succession) and before.must_choose(family) {
+      for move in expect_computer_plans(before, succession, family, news) { @note(family, move) }
+    }
+  }
+
+  expect audit.has_each_sled_in_one_place(after) and audit.keeps_every_story(before, after)
+  for line in news { @hear(line, after) }
+  @expect_same_books(after)
+  if not has_moved_on { return }
+
+  @expect_same_scores(after)
+  if before.phase is :wills(_) {
+    @expect_fair_inheritance(before, after)
+    @wills.clear()
+  }
+}
+
+pub fn Referee.judge_ending(self, game: Game) {
+  expect @winters == 12 and game.year == 1997
+  ending = views.prompt(game, "Alder")
+  for sled in game.sleds { expect ending.has("~~~ The story of {sled.name} ~~~") }
+  expect ending.filter(line => line.starts_with("It remembers"))
+    == @sleds.map((_, entry) => "It remembers {entry.owners.join(", ")}.")
+
+  best = @ribbons.keys().map(family => @score(family)[3]).max()
+  winners = @ribbons.keys().filter(family => @score(family)[3] == best)
+  verdict = if winners.size == 1 { "family wins!" } else { "families share the win!" }
+  expect ending.last() == "The {winners.join(" and ")} {verdict}"
+}
+
 // ## Following the game
 
 // Notes a move that the game has accepted.
-pub fn Referee.note(edit self, family: Name, move: Move) {
+fn Referee.note(edit self, family: Name, move: Move) {
   match move {
     :job(job) => {
       page = Page { coins: @coins[family], sleds: @sleds }
@@ -80,9 +134,10 @@ pub fn Referee.note(edit self, family: Name, move: Move) {
     }
     :undo => @turn_back(family)
     :roll(count) => @riders[family].dice = count
+    :will(sled, heirs) => @wills[sled] = heirs
     :court(some(courtship)) => @courtships[family] = courtship
     :court(none) => _ = @courtships.swap_remove(family)
-    :enter(..) | :rest | :will(..) | :seal => {}
+    :enter(..) | :rest | :seal => {}
   }
 }
 
@@ -130,7 +185,7 @@ fn Referee.note_job(edit self, family: Name, job: Job) {
 }
 
 // `game` is as it stands after the news.
-pub fn Referee.hear(edit self, line: Str, game: Game) {
+fn Referee.hear(edit self, line: Str, game: Game) {
   if Terrain.all.first_where(terrain => line == "--- {terrain.title} ---") is some(terrain) {
     @terrain = terrain
   }
@@ -293,9 +348,9 @@ fn Referee.note_heirs(edit self, game: Game) {
   @courtships.clear()
 }
 
-// ## Checking it
+// ## Checking the books
 
-pub fn Referee.expect_same_books(self, game: Game) {
+fn Referee.expect_same_books(self, game: Game) {
   for family in game.families {
     expect family.coins == @coins[family.name] and family.ribbons == @ribbons[family.name]
     expect family.is_on_autoplay == @autoplayed.has(family.name)
@@ -330,13 +385,112 @@ pub fn Referee.expect_same_scores(self, game: Game) {
   expect views.scores(game)[1..].map(row => row.words().list().join(" ")) == expected
 }
 
-pub fn Referee.expect_same_ending(self, ending: [Text]) {
-  expect @winters == 12
-  expect ending.filter(line => line.starts_with("It remembers"))
-    == @sleds.map((_, entry) => "It remembers {entry.owners.join(", ")}.")
+// Checks where each sled went by the spec's words, given the wills as the players wrote them.
+fn Referee.expect_fair_inheritance(self, before: Game, after: Game) {
+  young = after.tree.everyone().filter(person => after.year - person.born <= 12)
+  for sled in before.sleds {
+    keeper = after.sled(sled.name).keeper
+    owner = sled.owner() else {
+      expect keeper == sled.keeper
+      continue
+    }
 
-  best = @ribbons.keys().map(family => @score(family)[3]).max()
-  winners = @ribbons.keys().filter(family => @score(family)[3] == best)
-  verdict = if winners.size == 1 { "family wins!" } else { "families share the win!" }
-  expect ending.last() == "The {winners.join(" and ")} {verdict}"
+    will = @wills.get(sled.name) else []
+    named = will.filter_map(name => young.filter(person => person.name == name).first())
+    relatives = young
+      .filter(person => after.tree.kinship(owner, person.name) is not none)
+      .sorted_by(person => (after.tree.kinship(owner, person.name) else 0, person.born))
+    expect keeper == match (named + relatives).first() {
+      some(heir) => :owner(heir.name, heir.family)
+      none => :attic(after.tree.person(owner).family)
+    }
+  }
+}
+
+// ## Checking what a move does to rivals
+
+// Within a step, a move touches nothing of a rival's, and doesn't make their choice for them.
+fn expect_rivals_untouched(before: Game, after: Game, family: Name) {
+  for rival in before.family_names().filter(name => name != family) {
+    expect after.family(rival) == before.family(rival)
+    expect after.sleds_of(rival) == before.sleds_of(rival)
+    expect after.must_choose(rival) == before.must_choose(rival)
+  }
+}
+
+// Within a step, a rival is told nothing of a will or a courtship. They may learn that dice have
+// been picked up, but not how many.
+fn expect_rivals_told_nothing(before: Game, played: Played, after: Game, news: [Text]) {
+  (family, move) = played
+  var decoy = copy before, turn = Turn(0)
+  match move {
+    :will(..) | :court(_) => if before.family(family).is_away {
+      decoy.set_away([family], false, edit turn)
+    }
+    :roll(count) => _ = decoy.play(family, :roll(count % 4 + 1), edit turn)
+    :job(_) | :undo | :enter(..) | :rest | :seal => return
+  }
+
+  expect news == turn.news
+  for rival in before.family_names().filter(name => name != family) {
+    expect views.prompt(after, rival) == views.prompt(decoy, rival)
+  }
+}
+
+// ## Checking the computer's plans
+
+// Returns what the news shows that the computer added to a family's plans, having checked it by
+// "The computer" in NOTES.md. `game` is as it stood before the wills were read.
+fn expect_computer_plans(
+  game: Game,
+  succession: Succession,
+  family: Name,
+  news: [Text],
+) -> List<Move> {
+  own = succession.plans_of(family)
+  var added = List<Move>()
+  for sled in game.sleds_of(family) {
+    if sled.keeper is :attic(_) or not own.will_for(sled).is_empty() { continue }
+    some([first, "or", "else", second, "or", "else", third]) =
+      words_after(news, "\"{sled.name} is left to ") else panic("it doesn't name three heirs")
+    heirs = [names.parse(first), names.parse(second), names.parse(third)]
+    expect heirs.sorted()
+      == cradles_of(family, succession, game).map(cradle => cradle.name).sorted()
+    added.push(:will(sled.name, heirs))
+  }
+
+  if own.courtship is not none { return added }
+  choices = scoring.standings(game)
+    .filter(score => score.family != family)
+    .flat_map(
+      score => cradles_of(score.family, succession, game)
+        .map(cradle => (score.total(), cradle.parents[0]))
+    )
+    .filter(((_, parent)) => has_suitor(game, family, parent))
+  asked = words_after(news, " {family} proposes to ")
+    else words_after(news, " {family} family calls on ")
+    else words_after(news, " {family} family has nobody left who could marry ")
+  expect (asked is none) == choices.is_empty()
+
+  beloved = names.parse((asked else return added)[0])
+  expect choices.has((choices[0].0, beloved))
+  added + [court(beloved, min(game.family(family).coins, 3))]
+}
+
+fn cradles_of(family: Name, succession: Succession, game: Game) -> List<Cradle> {
+  succession.cradles.filter(cradle => game.tree.person(cradle.parents[0]).family == family)
+}
+
+// First cousins are four steps apart, and don't marry.
+fn has_suitor(game: Game, family: Name, beloved: Name) -> Bool {
+  game.youngsters_of(family).any(person => {
+    steps = game.tree.kinship(person.name, beloved) else return true
+    steps > 4
+  })
+}
+
+// Returns the words that follow these in the first line that has them, without punctuation.
+fn words_after(news: [Text], words: Str) -> List<Text>? {
+  rest = try news.filter_map(line => line.cut_text(words).1).first()
+  rest.words().map(word => "{word.trim_chars(ascii_set(",.\""))}")
 }
