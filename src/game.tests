@@ -1,24 +1,28 @@
+// Examples of each rule of a game. random_games.tests plays whole games.
 import random
 import ./protocol
-import ./referee { Referee }
 import ./scoring
 import ./views
 
-const three_families: List<Name> = ["Alder", "Birch", "Cedar"]
+pub const three_families: List<Name> = ["Alder", "Birch", "Cedar"]
 
 // A game, with the dice that it's played with and all of its news so far.
-type Table { game: Game, turn: Turn, computers: List<Name> = [] }
+pub data Table { game: Game, turn: Turn }
 
-fn Table.new(seed: Int = 1, families: [Name] = three_families, computers: [Name] = []) -> Table {
+pub fn Table.new(
+  seed: Int = 1,
+  families: [Name] = three_families,
+  computers: [Name] = [],
+) -> Table {
   require Set.of(families).size == families.size  // A room refuses a name that's taken.
 
   var turn = Turn(seed)
   game = Game(families, computers, edit turn)
-  Table { game, turn, computers }
+  Table { game, turn }
 }
 
 // Returns the reason if the move is refused, and then discards what it did, as the server does.
-fn Table.refusal(edit self, family: Name, move: Move) -> Text? {
+pub fn Table.refusal(edit self, family: Name, move: Move) -> Text? {
   var draft = copy self
   _ = draft.game.play(family, move, edit draft.turn) catch refusal { return refusal.reason }
   self = draft
@@ -27,7 +31,7 @@ fn Table.refusal(edit self, family: Name, move: Move) -> Text? {
 
 fn Table.play(edit self, family: Name, move: Move) { expect @refusal(family, move) is none }
 
-fn Table.everyone_plays(edit self, move: Move) {
+pub fn Table.everyone_plays(edit self, move: Move) {
   for family in @game.awaited() { @play(family, move) }
 }
 
@@ -36,7 +40,7 @@ fn Table.types(edit self, family: Name, line: Str) {
   @play(family, move)
 }
 
-fn Table.autoplay(edit self, family: Name) { @game.start_autoplay(family, edit @turn) }
+pub fn Table.autoplay(edit self, family: Name) { @game.start_autoplay(family, edit @turn) }
 
 pub fn court(beloved: Name, gift: Gift) -> Move { :court(Courtship { beloved, gift }) }
 
@@ -827,140 +831,4 @@ test "a `build` is final, with the jobs before it, but a later job can be taken 
 
   expect table.refusal("Alder", :undo) == "your last job built Zephyr, and a sled can't be unbuilt."
   expect table.shown() == once_built
-}
-
-// ## Whole games, played at random
-
-fn pick<T: Copy>(edit luck: random.Rng, choices: [T]) -> T {
-  luck.choice(choices) else panic("none")
-}
-
-// Most of these are legal. The rest name a rival's sled or child, or cost too much.
-fn random_move(game: Game, family: Name, edit luck: random.Rng) -> Move {
-  own_sleds = game.sleds_of(family).map(sled => sled.name)
-  sled_names = own_sleds + own_sleds + [pick(edit luck, game.sleds).name]
-  (sled, other) = (pick(edit luck, sled_names), pick(edit luck, sled_names))
-  slot = pick(edit luck, Slot.all)
-  child = pick(edit luck, game.youngsters_of(family) + [pick(edit luck, game.tree.everyone())]).name
-
-  match game.phase {
-    :workshop(_) => match luck.below(15) {
-      0 => :job(:mend(sled, slot))
-      1 => :job(:replace(sled, slot))
-      2 => :job(:swap(sled, other, slot))
-      3 => :job(:build(names.pick(names.for_sleds, _ => false, edit luck), child))
-      4 | 5 => :job(:fetch(sled, child))
-      6 => :rest
-      7..=9 => :undo
-      else => :enter(sled, child)
-    }
-    :wills(succession) => match luck.below(5) {
-      0 => :seal
-      1 | 2 => court(pick(edit luck, succession.cradles).parents[0], luck.between(0, 3))
-      else => :will(sled, luck.sample(succession.cradles, luck.between(0, 3)).map(it => it.name))
-    }
-    else => :roll(luck.between(1, 4))
-  }
-}
-
-// Returns the move that was accepted, if any. Unruly players also come and go, move when they
-// haven't been asked to, and repeat moves from earlier in the game.
-fn Table.act_at_random(
-  edit self,
-  is_unruly: Bool,
-  has_computer: Bool,
-  past: [Move],
-  edit luck: random.Rng,
-) -> (Name, Move)? {
-  is_out_of_turn = is_unruly and (@game.awaited().is_empty() or luck.below(3) == 0)
-  people = @game.family_names().filter(name => not @computers.has(name))
-  family = pick(edit luck, if is_out_of_turn { people } else { @game.awaited() })
-  var move = random_move(@game, family, edit luck)
-  @turn = Turn(luck.next())
-  if is_unruly {
-    match luck.below(12) {
-      0 => {
-        @game.set_away([family], not @game.family(family).is_away, edit @turn)
-        return none
-      }
-      1 | 2 => move = pick(edit luck, past)
-      3 | 4 if has_computer and not @game.family(family).is_on_autoplay => {
-        @autoplay(family)
-        return none
-      }
-      else => {}
-    }
-  }
-
-  if @refusal(family, move) is none { (family, move) } else { none }
-}
-
-// With `has_computer`, it plays some of the families, and unruly players also use `autoplay`.
-fn play_at_random(seed: Int, is_unruly: Bool, has_computer: Bool = false) {
-  all_families: List<Name> = ["Alder", "Birch", "Cedar", "Dahl", "Elm"]
-  families = all_families[..3 + seed.floor_mod(3)]
-  var luck = random.stream(seed, 1), computers = List<Name>()
-  if has_computer {
-    computers =
-      luck.sample(families, luck.between(if is_unruly { 0 } else { 1 }, families.size - 1))
-  }
-
-  var table = Table(seed, families, computers)
-  var referee = Referee(table.game, computers)
-  var past: List<Move> = [:court(none), :enter(none, none)]
-  while table.game.phase is not :over {
-    before = copy table.game
-    accepted = table.act_at_random(is_unruly, has_computer, past, edit luck)
-    if accepted is some((_, move)) { past.push(move) }
-    referee.judge(before, accepted, table.game, table.turn.news)
-  }
-
-  referee.judge_ending(table.game)
-}
-
-test "whatever the families try, the game ends and its rules hold" {
-  set_time_limit(120s)
-  play_at_random(each(0..60), is_unruly: false)
-}
-
-test "the rules also hold when families come and go, and move out of turn" {
-  set_time_limit(120s)
-  play_at_random(each(60..120), is_unruly: true)
-}
-
-test "the computer keeps the rules, and plays as the referee expects" {
-  set_time_limit(120s)
-  play_at_random(each(120..150), is_unruly: false, has_computer: true)
-}
-
-test "it does so too when people come and go, and turn autoplay on and off" {
-  set_time_limit(120s)
-  play_at_random(each(150..195), is_unruly: true, has_computer: true)
-}
-
-// The whole games seldom have a long run of jobs in one winter.
-test "in any run of jobs and undos, just the fair undos are accepted, and none gains anything" (
-  seed: Int,
-) {
-  var table = Table(seed), referee = Referee(table.game, []), luck = random.stream(seed, 1)
-  for _ in 0..2 {
-    before = copy table.game
-    table.turn = Turn(luck.next())
-    table.everyone_plays(:rest)
-    referee.judge(before, none, table.game, table.turn.news)
-  }
-
-  for _ in 0..120 {
-    family = pick(edit luck, three_families)
-    move = random_move(table.game, family, edit luck)
-    if move is not :job(_) | :undo { continue }
-    before = copy table.game
-    table.turn = Turn(seed)
-    is_accepted = table.refusal(family, move) is none
-    if move is :undo { expect is_accepted == referee.has_undo(family) }
-    if not is_accepted { continue }
-
-    referee.judge(before, (family, move), table.game, table.turn.news)
-    referee.expect_same_scores(table.game)
-  }
 }
