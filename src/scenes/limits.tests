@@ -1,6 +1,6 @@
 // The limits on what one connection, seat or address may send.
 import random
-import server/scenarios { close, wait }
+import server/scenarios { close, wait, write_bytes }
 import ../main { with_server }
 import ./helpers { receive, seat, send, start_game, visit }
 
@@ -14,6 +14,24 @@ test "a line may have 400 bytes, and a longer one ends only that connection" {
     expect send("alder", "say {"a".repeat(396)}") == "[Alder] {"a".repeat(396)}\n"
     expect send("alder", "say {"a".repeat(397)}") == "That line is too long. Goodbye.\n"
     expect send("again", keys[0].resume_line).contains("Welcome back, Alder family.")
+  })
+}
+
+test "ten silent minutes end a connection that has no seat, but two hours don't end a player's" {
+  with_server(() => {
+    _ = seat(["alder"])
+    _ = receive("stranger")
+    wait(9m)
+    early = write_bytes("stranger", "", 1s)
+    expect early.bytes().is_empty() and not early.is_closed()
+
+    wait(1m)
+    late = write_bytes("stranger", "", 1s)
+    expect late.bytes().utf8() == "You've been quiet for a long time. Goodbye.\n"
+    expect late.is_closed()
+
+    wait(2h, jumps: 5)
+    expect send("alder", "say Hello") == "[Alder] Hello\n"
   })
 }
 

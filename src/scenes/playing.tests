@@ -20,6 +20,20 @@ test "each player is asked for their move, and told who is holding things up" {
   })
 }
 
+test "`back` and `seal` are refused in the first workshop, and if all rest, the next winter opens" {
+  with_server(() => {
+    _ = start_game()
+    expect send("alder", "back") == "Sorry, you aren't away.\n"
+    expect send("alder", "seal") == "Sorry, that's for when the children have grown up.\n"
+
+    for family in trio[..2] { _ = send(family, "rest") }
+    for heard in [send("cedar", "rest"), receive("alder"), receive("birch")] {
+      expect heard.contains("Nobody races this winter.\n\n=== Winter of 1906")
+      expect heard.contains(" family: 6 coins, 0 ribbons.\n")
+    }
+  })
+}
+
 test "each command that only reads shows the thing that it names" {
   with_server(() => {
     _ = start_game()

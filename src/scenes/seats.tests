@@ -26,6 +26,17 @@ test "talk reaches everyone at the table, and nobody at another" {
   })
 }
 
+test "talk that isn't UTF-8, or has a control character, is refused and reaches nobody" {
+  with_server(() => {
+    _ = seat(["alder", "birch"])
+    expect write_bytes("alder", concat(["say ", [0xFF], "\n"]), 1s).bytes().utf8()
+      == "Sorry, that isn't UTF-8 text.\n"
+    expect send("alder", "say Deep\tsnow") == "Sorry, a message can't have control characters.\n"
+    expect receive("birch") == ""
+    expect send("alder", "say Snow!") == "[Alder] Snow!\n"
+  })
+}
+
 test "leaving frees a seat on each of its connections, and the last to leave closes the table" {
   with_server(() => {
     keys = seat(["alder", "birch"])
@@ -48,6 +59,18 @@ test "when three players reach for the last seat at once, one gets it" {
 
     expect replies.count(reply => reply.contains("You are the")) == 1
     expect replies.count(reply => reply.contains("that table is full")) == 2
+  })
+}
+
+test "before the start, each command that reads shows who is seated, and nobody is away or late" {
+  with_server(() => {
+    code = seat(["alder"])[0].code
+    for line in ["look", "families", "scores", "story Comet"] {
+      expect send("alder", line)
+        == "At table {code}: Alder.\nWhen 3 to 5 families are seated, anyone can type `start`.\n"
+    }
+
+    for line in ["back", "hurry"] { expect send("alder", line) == not_started }
   })
 }
 
