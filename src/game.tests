@@ -2,6 +2,7 @@
 import random
 import ./protocol
 import ./scoring
+import ./stories
 import ./views
 
 pub const three_families: List<Name> = ["Alder", "Birch", "Cedar"]
@@ -138,6 +139,28 @@ test "a stretch is run when the last racer has chosen, and each chooses once" {
 
   table.play("Birch", :roll(1))
   expect table.game.phase is :race(race) and race.stretch == 1
+}
+
+test "each racer is shown their own limit, speed and odds, and a family that rests is shown none" {
+  var table = Table()
+  :workshop(workshop) = edit table.game.phase else panic("the game starts in the workshop")
+  workshop.hill[0] = :bumps
+  (ada, bo) = (table.game.riders_of("Alder")[0].name, table.youngest("Birch"))
+  table.types("Alder", "race {table.new_sled("Alder")} {ada}")
+  table.types("Birch", "fetch {table.heirloom("Birch")} {bo}")
+  table.types("Birch", "race {table.heirloom("Birch")}")
+  table.types("Cedar", "rest")
+
+  odds = "  Chance of a spill: 1 die 0%, 2 dice 0%, 3 dice 26%, 4 dice 66%."
+  expect views.prompt(table.game, "Alder")[3..5]
+    == ["  {ada} spills above 12. Weight adds 1 to the yards.", odds]
+  expect views.prompt(table.game, "Birch")[3..5]
+    == ["  {bo} spills above 12. Drag takes 1 off the yards.", odds]
+  expect views.prompt(table.game, "Cedar") == [
+    "",
+    "Stretch 1 of 3: Molehills, where fives and sixes wear the slats.",
+    "Waiting for Alder, Birch.",
+  ]
 }
 
 test "a race gives ribbons by place, and each sled remembers it" (seed: Int) {
@@ -292,6 +315,37 @@ test "with no will, a sled goes to its owner's child, or a niece or nephew, or t
   expect table.game.sled(table.heirloom("Alder")).keeper == :attic("Alder")
 }
 
+// Reads the wills with one seed after another, until Comet goes to this heir. Returns its story.
+fn Table.story_once_inherited(self, heir: Name) -> List<Text> {
+  for seed in 0..1_000 {
+    var future = Table { game: @game, turn: Turn(seed) }
+    future.everyone_plays(:seal)
+    sled = future.game.sled("Comet")
+    if sled.owner() == heir { return stories.tell(sled) }
+  }
+
+  panic("no seed gave it to {heir}")
+}
+
+test "a story says how its sled was inherited, and only a parent's counts as handed down" {
+  var table = table_at_wills()
+  table.plant("Alder", "Comet", in_place_of: table.new_sled("Alder"))
+  (finn, greta) = (table.cradles("Alder")[0].name, table.cradles("Alder")[1].name)
+  not_handed_down = "History 2: 2 owners, and 0 from parent to child."
+
+  to_child = table.story_once_inherited(finn)
+  expect to_child.has("1935  Handed down from parent to child, to {finn} Alder.")
+  expect to_child.has("History 3: 2 owners, and 1 from parent to child.")
+
+  to_niece = table.story_once_inherited(greta)
+  expect to_niece.has("1935  Passed to {greta} Alder, the nearest young relative.")
+  expect to_niece.has(not_handed_down)
+
+  table.types("Alder", "will Comet {greta}")
+  by_will = table.story_once_inherited(greta)
+  expect by_will.has("1935  Left to {greta} Alder in a will.") and by_will.has(not_handed_down)
+}
+
 test "when every relative is too big, the sled goes to the attic, and a foster child can fetch it" {
   for seed in 0..1_000 {
     var table = table_at_wills(seed)
@@ -404,6 +458,39 @@ test "a family loses one child at most, and whoever has fewer ribbons asks first
   was_first_accepted = proposals[0].ends_with("YES!")
   expect proposals.size == if was_first_accepted { 1 } else { 2 }
   expect table.game.family("Birch").coins == if was_first_accepted { 10 } else { 7 }
+}
+
+test "in a tie on ribbons the earlier seat asks first, and the later asks only after a no" {
+  is_same_beloved = each(true, false)
+  var answers = Set<Bool>()
+  for seed in 0..30 {
+    var table = table_at_wills(seed)
+    (cora, dag) = (table.cradles("Cedar")[0].parents[0], table.cradles("Cedar")[1].parents[0])
+    table.play("Birch", court(if is_same_beloved { cora } else { dag }, 3))
+    table.play("Alder", court(cora, 3))
+    for family in reverse three_families { table.play(family, :seal) }
+
+    proposals = table.turn.news.filter(line => line.contains(" proposes to "))
+    expect proposals[0].contains(" Alder proposes to {cora} Cedar")
+    is_accepted = proposals[0].ends_with("YES!")
+    answers.add(is_accepted)
+    coins = table.game.families.map(family => Int(family.coins))
+    expect table.game.year == 1935
+    if is_accepted {
+      expect coins == [7, 10, 13]
+        and table.turn.news.has(
+          if is_same_beloved {
+            "The Birch family calls on {cora}, who is already married."
+          } else {
+            "The Birch family calls on {dag}, but the Cedar family won't lose another."
+          }
+        )
+    } else {
+      expect coins == [7, 7, 16] and proposals[1].contains(" Birch proposes to ")
+    }
+  }
+
+  expect answers.size == 2
 }
 
 test "a courtship needs a rival's parent-to-be and the coins, and can be called off" {
