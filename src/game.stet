@@ -420,21 +420,6 @@ fn Game.advance(edit self, edit turn: Turn) {
   }
 }
 
-fn Game.open_workshop(edit self, edit turn: Turn) {
-  claim @phase is :workshop(workshop) and workshop.ready.is_empty() and workshop.ledgers.is_empty()
-  claim carries_on(old self, self)
-
-  for edit family in @families { family.coins += coins_per_winter }
-
-  hill = hills.random_hill(edit turn.dice)
-  @phase = :workshop(Workshop { hill })
-  turn.announce("")
-  turn.announce(
-    "=== Winter of {@year}: race {@winter()} of {winters_per_generation} "
-      + "for generation {@generation()} of {generation_count} ==="
-  )
-}
-
 fn Game.end_winter(edit self, edit turn: Turn) {
   claim @has_no_plans()
   claim carries_on(old self, self)

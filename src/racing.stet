@@ -1,14 +1,6 @@
 // Entering the winter's race, and running it one stretch at a time.
 part of game
 
-// The time before a race. `ready` has the families that have entered, or chosen to rest.
-pub data Workshop {
-  hill: Hill,
-  ready: List<Name> = [],
-  racers: List<Racer> = [],
-  ledgers: Map<Name, Ledger> = Map(),  // By family.
-}
-
 pub data Race { hill: Hill, stretch: Size = 0, racers: List<Racer> }
 
 pub data Racer {
@@ -24,13 +16,6 @@ fn Racer.must_choose(self) -> Bool { not @is_out and @dice is none }
 
 pub fn Race.racer_of(self, family: Name) -> edit Racer? {
   @racers.first_where(racer => racer.family == family)
-}
-
-// Returns the workshop if this family may still use it.
-fn Game.workshop_for(self, family: Name) -> Workshop {
-  :workshop(workshop) = @phase else fail Refusal("that's for the workshop, before a race.")
-  if workshop.ready.has(family) { fail Refusal("you've already left the workshop.") }
-  workshop
 }
 
 fn Game.enter_race(

@@ -1,5 +1,37 @@
-// The jobs that a family can have done before a race.
+// The workshop, and the jobs that a family can have done there before a race.
 part of game
+
+// The time before a race. `ready` has the families that have entered, or chosen to rest.
+pub data Workshop {
+  hill: Hill,
+  ready: List<Name> = [],
+  racers: List<Racer> = [],
+  ledgers: Map<Name, Ledger> = Map(),  // By family.
+}
+
+fn Game.open_workshop(edit self, edit turn: Turn) {
+  claim @phase is :workshop(workshop) and workshop.ready.is_empty() and workshop.ledgers.is_empty()
+  claim carries_on(old self, self)
+
+  for edit family in @families { family.coins += coins_per_winter }
+
+  hill = hills.random_hill(edit turn.dice)
+  @phase = :workshop(Workshop { hill })
+  turn.announce("")
+  turn.announce(
+    "=== Winter of {@year}: race {@winter()} of {winters_per_generation} "
+      + "for generation {@generation()} of {generation_count} ==="
+  )
+}
+
+// Returns the workshop if this family may still use it.
+fn Game.workshop_for(self, family: Name) -> Workshop {
+  :workshop(workshop) = @phase else fail Refusal("that's for the workshop, before a race.")
+  if workshop.ready.has(family) { fail Refusal("you've already left the workshop.") }
+  workshop
+}
+
+// ## Jobs
 
 pub type Job =
   | mend(sled: Name, slot: Slot)
