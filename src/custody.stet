@@ -163,53 +163,3 @@ spec fn leaves_rivals_alone(earlier: Game, later: Game, family: Name) -> Bool {
       rival == family or identical(later.plans_of(rival), earlier.plans_of(rival))
     }
 }
-
-// ## What's done for absent families
-
-spec fn Game.autoplays(self, name: Name) -> Bool {
-  any family in @families { family.name == name and family.is_on_autoplay }
-}
-
-spec fn has_same_step(earlier: Game, later: Game) -> Bool {
-  identical(later, Game {
-    ..earlier,
-    families: later.families,
-    sleds: later.sleds,
-    phase: later.phase,
-  })
-    and (later.phase is :wills(_)) == (earlier.phase is :wills(_))
-    and (later.phase is :over) == (earlier.phase is :over)
-}
-
-// No family has changed, but for the coins of those on autoplay.
-spec fn only_autoplay_spends(earlier: Game, later: Game) -> Bool {
-  later.families.size == earlier.families.size and every at, was in earlier.families {
-    now = later.families[at]
-    now == Family { ..was, coins: now.coins }
-      and (now.coins == was.coins or earlier.autoplays(was.name))
-  }
-}
-
-// No sled has changed, but for jobs on those of families on autoplay.
-spec fn only_autoplay_works(earlier: Game, later: Game) -> Bool {
-  later.sleds.size == earlier.sleds.size and every at, was in earlier.sleds {
-    now = later.sleds[at]
-    now == was
-      or (earlier.phase is not :wills(_)
-        and earlier.autoplays(was.keeper.family())
-        and (now.keeper == was.keeper or is_fetched(was, now)))
-  }
-}
-
-// No will or courtship has changed, but for blanks in the unsealed plans of families on autoplay.
-spec fn only_autoplay_plans(earlier: Game, later: Game) -> Bool {
-  every family: Name {
-    (was, now) = (earlier.plans_of(family), later.plans_of(family))
-    is_open = earlier.autoplays(family) and not was.is_sealed
-    (now.is_sealed or not was.is_sealed)
-      and (now.courtship == was.courtship or (is_open and was.courtship is none))
-      and every sled: Name {
-        now.heirs_to(sled) == was.heirs_to(sled) or (is_open and was.heirs_to(sled).is_empty())
-      }
-  }
-}

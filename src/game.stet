@@ -3,7 +3,7 @@
 // A game moves in steps. In each, the families choose at the same time, and the step is settled
 // when the last of them has chosen. A move that's refused may leave the game half changed, so the
 // caller has to discard it.
-part custody, lookalikes, racing, reversal, undo, weddings, wills, workshop
+part absence, custody, lookalikes, racing, reversal, undo, weddings, wills, workshop
 
 import random
 import server/store
@@ -213,149 +213,6 @@ fn Game.make_move(edit self, family: Name, move: Move, edit turn: Turn) -> List<
     :will(sled, heirs) => @write_will(family, sled, heirs)
     :court(courtship) => @court(family, courtship)
     :seal => @seal(family, edit turn)
-  }
-}
-
-// Nobody waits for a family that's away.
-pub fn Game.set_away(edit self, families: [Name], is_away: Bool, edit turn: Turn) {
-  claim if (old self).is_in_order() {
-    follows_wills(old self, self) and keeps_wills(old self, self)
-  }
-
-  // Just the named families come or go, however many steps are then settled.
-  claim every at, was in old @families {
-    @families[at].is_away == if families.has(was.name) { is_away } else { was.is_away }
-  }
-
-  // Coming back ends autoplay, and leaving doesn't.
-  claim every at, was in old @families {
-    @families[at].is_on_autoplay == (was.is_on_autoplay and (is_away or not families.has(was.name)))
-  }
-
-  mark_all_away(edit @families, families, is_away, edit turn)
-  @advance(edit turn)
-}
-
-// Makes the family away, and has the computer play it until it's back.
-pub fn Game.start_autoplay(edit self, family: Name, edit turn: Turn) {
-  claim if succeeds and (old self).is_in_order() {
-    follows_wills(old self, self) and keeps_wills(old self, self)
-  }
-
-  // Just this family is handed over, however many steps are then settled.
-  claim if succeeds {
-    every at, was in old @families {
-      now = @families[at]
-      if was.name == family {
-        now.is_on_autoplay or not (old self).is_in_order()
-      } else {
-        now.is_away == was.is_away and now.is_on_autoplay == was.is_on_autoplay
-      }
-    }
-  }
-
-  if @phase is :over { fail Refusal("the game is over.") }
-  @family(family).hand_to_computer(edit turn)
-  @advance(edit turn)
-}
-
-fn Family.hand_to_computer(edit self, edit turn: Turn) {
-  if @is_on_autoplay { fail Refusal("the computer is already playing for you.") }
-  self = Family { ..self, is_away: true, is_on_autoplay: true }
-  turn.announce("The computer plays for the {@name} family.")
-}
-
-fn mark_all_away(edit families: [Family], named: [Name], is_away: Bool, edit turn: Turn) {
-  claim every at, was in old families {
-    families[at]
-      == if named.has(was.name) {
-        Family { ..was, is_away, is_on_autoplay: is_away and was.is_on_autoplay }
-      } else {
-        was
-      }
-  }
-
-  for edit family in families {
-    if named.has(family.name) { family.mark_away(is_away, edit turn) }
-  }
-}
-
-fn Family.mark_away(edit self, is_away: Bool, edit turn: Turn) {
-  if @is_away == is_away { return }
-  self = Family { ..self, is_away, is_on_autoplay: false }
-  turn.announce("The {@name} family is {if is_away { "away" } else { "back" }}.")
-}
-
-// Makes the choices that are left in this step, family by family in seat order.
-fn Game.play_for_absent(edit self, edit turn: Turn) {
-  claim carries_on(old self, self) and has_same_step(old self, self)
-  claim only_autoplay_spends(old self, self) and only_autoplay_plans(old self, self)
-  claim if (old self).is_in_order() { only_autoplay_works(old self, self) }
-  claim if old @phase is :over { identical(self, old self) }
-
-  // Each family gets its own seat's lots, whatever was drawn or thrown before.
-  claim before computer.moves(_, family, lots) {
-    any seat, own in old @families { own.name == family and lots == (old turn).lots(seat) }
-  }
-
-  for seat, family in @family_names() {
-    invariant carries_on(old self, self) and has_same_step(old self, self)
-    invariant only_autoplay_spends(old self, self) and only_autoplay_plans(old self, self)
-    invariant if (old self).is_in_order() { only_autoplay_works(old self, self) }
-
-    if @must_choose(family) { @play_for(family, turn.lots(seat), edit turn) }
-  }
-}
-
-fn Game.play_for(edit self, family: Name, lots: random.Rng, edit turn: Turn) {
-  proved require @must_choose(family)
-  claim carries_on(old self, self) and has_same_step(old self, self)
-  claim only_autoplay_spends(old self, self) and only_autoplay_plans(old self, self)
-  claim if (old self).is_in_order() { only_autoplay_works(old self, self) }
-
-  moves: List<Move> = if @family(family).is_on_autoplay {
-    computer.moves(self, family, lots)
-  } else {
-    [@cautious_move(family)]
-  }
-
-  for move in moves {
-    invariant carries_on(old self, self) and has_same_step(old self, self)
-    invariant only_autoplay_spends(old self, self) and only_autoplay_plans(old self, self)
-
-    @move_for(family, move, edit turn)
-  }
-}
-
-// The reply is dropped, since it would tell of a will or a courtship.
-fn Game.move_for(edit self, family: Name, move: Move, edit turn: Turn) {
-  proved require move is not :job(:build(..)) | :undo
-  proved require @autoplays(family) or move is :enter(..) | :rest | :roll(_) | :seal
-  claim carries_on(old self, self) and has_same_step(old self, self)
-  claim only_autoplay_spends(old self, self)
-  claim if (old self).is_in_order() { only_autoplay_works(old self, self) }
-  claim every other: Name {
-    (was, now) = ((old self).plans_of(other), @plans_of(other))
-    (now.is_sealed or not was.is_sealed)
-      and (now.courtship == was.courtship or (other == family and move is :court(_)))
-      and every sled: Name {
-        now.heirs_to(sled) == was.heirs_to(sled)
-          or (other == family and move is :will(named, _) and named == sled)
-      }
-  }
-
-  _ = @make_move(family, move, edit turn) catch refusal {
-    panic("a move for an absent family was refused: {refusal.reason}")
-  }
-}
-
-// What's played for a family that's away, unless it's on autoplay.
-fn Game.cautious_move(self, family: Name) -> Move {
-  match @phase {
-    :workshop(_) => if @soundest_sled(family) is none { :rest } else { :enter(none, none) }
-    :race(_) => :roll(2)
-    :wills(_) => :seal
-    :over => panic("nobody has to choose once the game is over")
   }
 }
 
