@@ -119,47 +119,3 @@ spec fn has_same_owners(earlier: Game, later: Game) -> Bool {
       and (was.keeper is :owner(..) or now.keeper == was.keeper)
   }
 }
-
-// ## Whose move it is
-
-// The sled, rider and dice that a family has chosen for this winter's race.
-spec fn Game.entry_of(self, family: Name) -> Racer? {
-  match @phase {
-    :workshop(workshop) => workshop.racers.first_where(racer => racer.family == family)
-    :race(race) => race.racer_of(family)
-    :wills(_) | :over => none
-  }
-}
-
-// Says that the game has just the sled, people, dice and gift that the family's move named. What a
-// job does to the sleds that were already there is in `has_done_job`.
-spec fn Game.has_chosen(self, family: Name, move: Move) -> Bool {
-  match move {
-    :job(:build(name, child)) =>
-      @sleds.last() is some(sled) and sled.name == name and sled.keeper == :owner(child, family)
-    :job(_) | :undo => true
-    :enter(sled, rider) => @phase is :workshop(workshop)
-      and workshop.racers.last() is some(racer)
-      and racer.family == family
-      and (sled is none or sled == racer.sled)
-      and (rider is none or rider == racer.rider)
-    :roll(count) => @entry_of(family)?.dice == count
-    :will(sled, heirs) => @plans_of(family).wills.get(sled) == heirs
-    :court(courtship) => @plans_of(family).courtship == courtship
-    :rest | :seal => not @must_choose(family)
-  }
-}
-
-// Every other family has the same coins, ribbons, sleds and plans.
-spec fn leaves_rivals_alone(earlier: Game, later: Game, family: Name) -> Bool {
-  later.families.size == earlier.families.size
-    and later.sleds.size >= earlier.sleds.size
-    and every at, was in earlier.families { was.name == family or later.families[at] == was }
-    and every at, was in earlier.sleds { was.keeper.family() == family or later.sleds[at] == was }
-    and every at, now in later.sleds {
-      now.keeper.family() == family or earlier.sleds.get(at) == now
-    }
-    and every rival: Name {
-      rival == family or identical(later.plans_of(rival), earlier.plans_of(rival))
-    }
-}
