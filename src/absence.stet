@@ -4,44 +4,53 @@ part of game
 // ## Going away and coming back
 
 // Nobody waits for a family that's away.
-pub fn Game.set_away(edit self, families: [Name], is_away: Bool, edit turn: Turn) {
+pub fn Game.make_away(edit self, families: [Name], edit turn: Turn) {
   claim if (old self).is_in_order() {
     follows_wills(old self, self) and keeps_wills(old self, self)
   }
 
-  // Just the named families come or go, however many steps are then settled.
+  // Just the named families go, however many steps are then settled, and autoplay is unchanged.
   claim every at, was in old @families {
-    @families[at].is_away == if families.has(was.name) { is_away } else { was.is_away }
+    @families[at].is_away == (was.is_away or families.has(was.name))
+      and @families[at].is_on_autoplay == was.is_on_autoplay
   }
 
-  // Coming back ends autoplay, and leaving doesn't.
-  claim every at, was in old @families {
-    @families[at].is_on_autoplay == (was.is_on_autoplay and (is_away or not families.has(was.name)))
+  for edit family in @families {
+    if families.has(family.name) { family.go_away(edit turn) }
   }
 
-  mark_all_away(edit @families, families, is_away, edit turn)
   @advance(edit turn)
 }
 
-fn mark_all_away(edit families: [Family], named: [Name], is_away: Bool, edit turn: Turn) {
-  claim every at, was in old families {
-    families[at]
-      == if named.has(was.name) {
-        Family { ..was, is_away, is_on_autoplay: is_away and was.is_on_autoplay }
-      } else {
-        was
-      }
-  }
-
-  for edit family in families {
-    if named.has(family.name) { family.mark_away(is_away, edit turn) }
-  }
+fn Family.go_away(edit self, edit turn: Turn) {
+  if @is_away { return }
+  @is_away = true
+  turn.announce("The {@name} family is away.")
 }
 
-fn Family.mark_away(edit self, is_away: Bool, edit turn: Turn) {
-  if @is_away == is_away { return }
-  self = Family { ..self, is_away, is_on_autoplay: false }
-  turn.announce("The {@name} family is {if is_away { "away" } else { "back" }}.")
+// Gives the family back to its person, whether it was only away or on autoplay.
+pub fn Game.return_control(edit self, family: Name, edit turn: Turn) {
+  claim if (old self).is_in_order() {
+    follows_wills(old self, self) and keeps_wills(old self, self)
+  }
+
+  // Just this family comes back, however many steps are then settled, and its autoplay ends.
+  claim every at, was in old @families {
+    @families[at].is_away == (was.is_away and was.name != family)
+      and @families[at].is_on_autoplay == (was.is_on_autoplay and was.name != family)
+  }
+
+  for edit own in @families {
+    if own.name == family { own.regain_control(edit turn) }
+  }
+
+  @advance(edit turn)
+}
+
+fn Family.regain_control(edit self, edit turn: Turn) {
+  if not @is_away { return }
+  self = Family { ..self, is_away: false, is_on_autoplay: false }
+  turn.announce("The {@name} family is back.")
 }
 
 // Makes the family away, and has the computer play it until it's back.

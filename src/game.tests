@@ -526,7 +526,7 @@ test "a family that's away spends nothing, and the will that it had written stan
   var table = table_at_wills()
   (sled, heir) = (table.new_sled("Alder"), table.cradles("Alder")[1].name)
   table.play("Alder", :will(sled, [heir]))
-  table.game.set_away(["Alder"], true, edit table.turn)
+  table.game.make_away(["Alder"], edit table.turn)
   table.everyone_plays(:seal)
   expect table.has_news("{sled} is left to {heir}.")
 

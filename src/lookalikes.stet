@@ -63,8 +63,13 @@ pub fn played(take game: Game, family: Name, move: Move, take turn: Turn) -> Eff
   Effect { game, turn, outcome }
 }
 
-pub fn with_away(take game: Game, families: [Name], is_away: Bool, take turn: Turn) -> Effect {
-  game.set_away(families, is_away, edit turn)
+pub fn with_away(take game: Game, families: [Name], take turn: Turn) -> Effect {
+  game.make_away(families, edit turn)
+  Effect { game, turn }
+}
+
+pub fn with_control(take game: Game, family: Name, take turn: Turn) -> Effect {
+  game.return_control(family, edit turn)
   Effect { game, turn }
 }
 
@@ -76,7 +81,7 @@ pub fn with_autoplay(take game: Game, family: Name, take turn: Turn) -> Effect {
   Effect { game, turn }
 }
 
-// These four are lemmas. Each makes the calls that it compares, so that they're known to return.
+// These five are lemmas. Each makes the calls that it compares, so that they're known to return.
 
 fn move_in_both(first: Game, second: Game, viewer: Name, family: Name, move: Move, turn: Turn) {
   proved require look_alike(first, second, viewer)
@@ -102,29 +107,34 @@ pub fn play_in_both(first: Game, second: Game, viewer: Name, family: Name, move:
   )
 
   var ours = copy first, theirs = copy second, our_turn = copy turn, their_turn = copy turn
-  ours.family(family).mark_away(false, edit our_turn)
-  theirs.family(family).mark_away(false, edit their_turn)
+  ours.family(family).regain_control(edit our_turn)
+  theirs.family(family).regain_control(edit their_turn)
   move_in_both(ours, theirs, viewer, family, move, our_turn)
   _ = (played(first, family, move, turn), played(second, family, move, turn))
 }
 
-pub fn set_away_in_both(
-  first: Game,
-  second: Game,
-  viewer: Name,
-  families: [Name],
-  is_away: Bool,
-  turn: Turn,
-) {
+pub fn make_away_in_both(first: Game, second: Game, viewer: Name, families: [Name], turn: Turn) {
   proved require look_alike(first, second, viewer)
   claim agree(
-    with_away(first, families, is_away, turn),
-    with_away(second, families, is_away, turn),
+    with_away(first, families, turn),
+    with_away(second, families, turn),
     viewer,
     first.step,
   )
 
-  _ = (with_away(first, families, is_away, turn), with_away(second, families, is_away, turn))
+  _ = (with_away(first, families, turn), with_away(second, families, turn))
+}
+
+pub fn return_control_in_both(first: Game, second: Game, viewer: Name, family: Name, turn: Turn) {
+  proved require look_alike(first, second, viewer)
+  claim agree(
+    with_control(first, family, turn),
+    with_control(second, family, turn),
+    viewer,
+    first.step,
+  )
+
+  _ = (with_control(first, family, turn), with_control(second, family, turn))
 }
 
 pub fn start_autoplay_in_both(first: Game, second: Game, viewer: Name, family: Name, turn: Turn) {

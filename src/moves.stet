@@ -66,7 +66,7 @@ pub fn Game.play(edit self, family: Name, move: Move, edit turn: Turn) -> List<T
     }
   }
 
-  @family(family).mark_away(false, edit turn)
+  @family(family).regain_control(edit turn)
   reply = @make_move(family, move, edit turn)
   prove carries_on(old self, self) and @step == old @step
   prove if not (old self).uses_attic(family, move) { has_same_keepers(old self, self) }

@@ -100,7 +100,12 @@ fn RandomGame.act_on_a_whim(edit self, whims: [Whim]) -> Played? {
   var move = @prepare_move(family)
   match whims.get(@luck.below(12)) {
     some(:come_or_go) => {
-      @table.game.set_away([family], not @table.game.family(family).is_away, edit @table.turn)
+      if @table.game.family(family).is_away {
+        @table.game.return_control(family, edit @table.turn)
+      } else {
+        @table.game.make_away([family], edit @table.turn)
+      }
+
       return none
     }
     some(:autoplay) => if not @table.game.family(family).is_on_autoplay {

@@ -425,7 +425,7 @@ fn expect_rivals_told_nothing(before: Game, played: Played, after: Game, news: [
   var decoy = copy before, turn = Turn(0)
   match move {
     :will(..) | :court(_) => if before.family(family).is_away {
-      decoy.set_away([family], false, edit turn)
+      decoy.return_control(family, edit turn)
     }
     :roll(count) => _ = decoy.play(family, :roll(count % 4 + 1), edit turn)
     :job(_) | :undo | :enter(..) | :rest | :seal => return

@@ -5,8 +5,8 @@ import codec
 import sha256
 import server/store
 import ./game {
-  await_the_same, carries_on, Game, look_alike, max_families, Move, min_families, Outcome,
-  play_in_both, set_away_in_both, start_autoplay_in_both,
+  await_the_same, carries_on, Game, look_alike, make_away_in_both, max_families, Move, min_families,
+  Outcome, play_in_both, return_control_in_both, start_autoplay_in_both,
 }
 import ./names { Name }
 import ./protocol { Command, Query }
@@ -264,7 +264,7 @@ fn Room.dismiss(edit self, family: Name, edit turn: Turn) {
 
 // Once the game has started, the seat is kept, and its key still works.
 fn Room.leave(edit self, family: Name, edit turn: Turn) {
-  if edit @game is some(game) { return game.set_away([family], true, edit turn) }
+  if edit @game is some(game) { return game.make_away([family], edit turn) }
   @free_seat(family, edit turn)
 }
 
@@ -272,7 +272,7 @@ fn Room.come_back(edit self, family: Name, edit turn: Turn) -> List<Text> {
   edit game = @started_game()
   if not game.family(family).is_away { fail Refusal("you aren't away.") }
   step = game.step
-  game.set_away([family], false, edit turn)
+  game.return_control(family, edit turn)
   if game.step == step { views.prompt(game, family) } else { [] }
 }
 
@@ -289,7 +289,7 @@ fn Room.hurry(edit self, family: Name, now: Moment, edit turn: Turn) {
     late = warning.late_among(awaited)
     if not late.is_empty() {
       if now < warning.given + grace_period { fail Refusal("their minute isn't up yet.") }
-      return game.set_away(late, true, edit turn)
+      return game.make_away(late, edit turn)
     }
   }
 

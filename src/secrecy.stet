@@ -73,11 +73,11 @@ pub fn commands_keep_secrets(
   if family is some(mover) and first.game is some(ours) and second.game is some(theirs) {
     match command {
       :play(move) => play_in_both(ours, theirs, viewer, mover, move, turn)
-      :leave => set_away_in_both(ours, theirs, viewer, [mover], true, turn)
+      :leave => make_away_in_both(ours, theirs, viewer, [mover], turn)
       :autoplay => start_autoplay_in_both(ours, theirs, viewer, mover, turn)
-      :back => set_away_in_both(ours, theirs, viewer, [mover], false, turn)
+      :back => return_control_in_both(ours, theirs, viewer, mover, turn)
       :hurry => if first.warning is some(warning) {
-        set_away_in_both(ours, theirs, viewer, warning.late_among(ours.awaited()), true, turn)
+        make_away_in_both(ours, theirs, viewer, warning.late_among(ours.awaited()), turn)
       }
       :say(_) | :invite(_) | :dismiss(_) | :start => {}
     }
