@@ -14,14 +14,32 @@ import ./state { database }
 
 const max_line_size = 400
 
-// These keep one visitor from filling the server, guessing tables' codes or flooding a table.
-const new_tables = rate.Rate { name: "new tables", n: 30, per: 24h }
-const seat_requests = rate.Rate { name: "seat requests", n: 120, per: 1m }
-const seat_commands = rate.Rate { name: "commands", n: 5, per: 1s, burst: 200 }
+// `counted` finishes the refusal "that's too many …".
+data Limit { rate: rate.Rate, counted: Str }
 
-// This is for each seat. It has its own name, since a flood of addresses can make the keys of one
-// Rate share their counts.
-const seat_resumes = rate.Rate { name: "resumes", n: 120, per: 1m }
+// These keep one visitor from filling the server, guessing tables' codes or flooding a table.
+const new_rooms = Limit {
+  rate: rate.Rate { name: "new tables", n: 30, per: 24h },
+  counted: "new tables",
+}
+
+const seat_requests = Limit {
+  rate: rate.Rate { name: "seat requests", n: 120, per: 1m },
+  counted: "seat requests",
+}
+
+const seat_commands = Limit {
+  rate: rate.Rate { name: "commands", n: 5, per: 1s, burst: 200 },
+  counted: "commands",
+}
+
+// This is for each seat. To a player, a `resume` is a request for a seat like any other, and is
+// refused in the same words. But its Rate has its own name, since a flood of addresses can make the
+// keys of one Rate share their counts.
+const seat_resumes = Limit {
+  rate: rate.Rate { name: "resumes", n: 120, per: 1m },
+  counted: "seat requests",
+}
 
 pub const options: listener.Options = listener.Options {
   idle_timeout: 10m,
@@ -118,22 +136,17 @@ fn respond(request: Request, source: u64, edit seat: Session?) -> List<Text> {
 fn count_seat_request(request: SeatRequest, source: u64) {
   if request is :resume(code, key) {
     ticket = Ticket(code, key)
-    if database.state().has_seat(ticket) {
-      if rate.spend(seat_resumes, codec.hex(ticket.key_hash), 1) { return }
-      fail too_many(seat_requests)
-    }
+    if database.state().has_seat(ticket) { return spend(seat_resumes, codec.hex(ticket.key_hash)) }
   }
 
   spend(seat_requests, "{source}")
-  if request is :new_table(_) { spend(new_tables, "{source}") }
+  if request is :new_table(_) { spend(new_rooms, "{source}") }
 }
 
-fn spend(limit: rate.Rate, key: Str) {
-  if not rate.spend(limit, key, 1) { fail too_many(limit) }
-}
-
-fn too_many(limit: rate.Rate) -> Refusal {
-  Refusal("that's too many {limit.name}. Try again later.")
+fn spend(limit: Limit, key: Str) {
+  if not rate.spend(limit.rate, key, 1) {
+    fail Refusal("that's too many {limit.counted}. Try again later.")
+  }
 }
 
 fn ticket_of(seat: Session?) -> Ticket {
