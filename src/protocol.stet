@@ -10,7 +10,7 @@ pub type Request = sit(SeatRequest) | command(Command) | query(Query) | help | r
 
 // The ways to get a seat.
 pub type SeatRequest =
-  | new_table(family: Name)
+  | new_room(family: Name)
   | join(code: Text, family: Name)
   | resume(code: Text, key: Text)
 
@@ -34,7 +34,7 @@ pub fn parse(line: [u8]) -> Request? {
   text = line.utf8() else fail Refusal("that isn't UTF-8 text.")
   match text.lower_ascii().words().list()[..] {
     [] => none
-    ["new", family] => :sit(:new_table(names.parse(family)))
+    ["new", family] => :sit(:new_room(names.parse(family)))
     ["join", code, family] => :sit(:join(code.upper_ascii(), names.parse(family)))
     ["resume", code, key] => :sit(:resume(code.upper_ascii(), key))
     ["say", _, ..] => :command(:say(parse_message(text.trim()["say".size..].trim())))

@@ -41,7 +41,7 @@ test "each command in the help can be typed as it's shown" {
 // Every way to type a request, as `help` gives them.
 fn lines_for(request: Request) -> List<Text> {
   match request {
-    :sit(:new_table(family)) => ["new {family}"]
+    :sit(:new_room(family)) => ["new {family}"]
     :sit(:join(code, family)) => ["join {code} {family}"]
     :sit(:resume(code, key)) => ["resume {code} {key}"]
     :command(:say(message)) => ["say {message}"]
@@ -141,7 +141,7 @@ test "each form of each command is read as typed, whatever its capitals and spac
   code = random_word("BCDFGHJKLMNPQRSTVWXZ", 6, edit luck)
   key = random_word("0123456789abcdef", 32, edit luck)
   var requests: List<Request> = [
-    :sit(:new_table(first)),
+    :sit(:new_room(first)),
     :sit(:join(code, first)),
     :sit(:resume(code, key)),
     :command(:invite(first)),

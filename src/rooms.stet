@@ -89,7 +89,7 @@ pub fn Room.is_abandoned(self, now: Moment) -> Bool {
 }
 
 // Says that this room is `was`, but last used `now`.
-pub spec fn Room.is_kept_from(self, was: Room, now: Moment) -> Bool {
+pub spec fn Room.is_same_but_used_at(self, was: Room, now: Moment) -> Bool {
   identical(self, Room { ..was, last_used: now })
 }
 

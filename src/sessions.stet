@@ -15,11 +15,11 @@ pub type Session { pub readonly ticket: Ticket, news_shown: Int, step_shown: Int
 // Finds or makes a seat. Returns its session, and the lines that greet the player.
 pub fn sit(request: SeatRequest) -> (Session, List<Text>) {
   match request {
-    :new_table(family) => take_new_seat(none, family)
+    :new_room(family) => take_new_seat(none, family)
     :join(code, family) => take_new_seat(code, family)
     :resume(code, key) => {
       seated = resume(database.state(), Ticket(code, key))
-      keep_table(code)
+      try_to_keep_room(code)
       seated
     }
   }
@@ -27,7 +27,7 @@ pub fn sit(request: SeatRequest) -> (Session, List<Text>) {
 
 // A failing disk doesn't cost a player their seat. But if the table has just been removed, the
 // refusal is passed on.
-fn keep_table(code: Str) {
+fn try_to_keep_room(code: Str) {
   database.change(
     rules.no_caller(),
     (state, tx) => state.keep_room(code, tx.now),

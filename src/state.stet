@@ -91,7 +91,7 @@ pub fn State.keep_room(edit self, code: Str, now: Moment) {
   claim if succeeds {
     (old @rooms).row(code) is some(was)
       and @rooms.row(code) is some(kept)
-      and kept.is_kept_from(was, now)
+      and kept.is_same_but_used_at(was, now)
   }
 
   var room = @room(code)

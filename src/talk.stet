@@ -47,7 +47,7 @@ pub const options: listener.Options = listener.Options {
   shutdown_timeout: 4s,
 }
 
-const no_table = "You are no longer at a table."
+const no_longer_seated = "You are no longer at a table."
 
 pub fn handle_connection(edit connection: listener.Connection) {
   // The request that's answered is the one that the parser has just read.
@@ -87,7 +87,7 @@ fn next_line(edit connection: listener.Connection, edit seat: Session?) -> List<
 
   unseen = session.catch_up(database.state()) else {
     seat = none
-    send_lines(edit connection, [no_table])
+    send_lines(edit connection, [no_longer_seated])
     return none
   }
 
@@ -122,7 +122,7 @@ fn respond(request: Request, source: u64, edit seat: Session?) -> List<Text> {
       reply = database.change(rules.no_caller(), (state, tx) => state.run(ticket, command, tx.now))
       if command is not :leave { return reply }
       seat = none
-      [no_table]
+      [no_longer_seated]
     }
     :query(query) => {
       ticket = ticket_of(seat)
@@ -140,7 +140,7 @@ fn count_seat_request(request: SeatRequest, source: u64) {
   }
 
   spend(seat_requests, "{source}")
-  if request is :new_table(_) { spend(new_rooms, "{source}") }
+  if request is :new_room(_) { spend(new_rooms, "{source}") }
 }
 
 fn spend(limit: Limit, key: Str) {
