@@ -13,7 +13,7 @@ import ./views
 type Entry {
   keeper: Keeper,
   parts: List<Part>,  // Left, right, front and back.
-  owners: List<Name>,
+  remembered_owners: List<Name>,
   scoring_owners: List<Name>,  // Leaves out a child whose fetch was taken back.
   from_parents: Int = 0,
   generations_raced: Set<Int> = Set(),
@@ -21,11 +21,16 @@ type Entry {
 
 fn Entry.new(name: Name, owner: Name, family: Name) -> Entry {
   parts = List.filled(4, Part { original_of: name })
-  Entry { keeper: :owner(owner, family), parts, owners: [owner], scoring_owners: [owner] }
+  Entry {
+    keeper: :owner(owner, family),
+    parts,
+    remembered_owners: [owner],
+    scoring_owners: [owner],
+  }
 }
 
 fn Entry.add_owner(edit self, owner: Name) {
-  @owners.push_unique(owner)
+  @remembered_owners.push_unique(owner)
   @scoring_owners.push_unique(owner)
 }
 
@@ -61,7 +66,7 @@ pub fn Referee.new(game: Game, computers: [Name]) -> Referee {
     referee.sleds[heirloom.name] = Entry {
       keeper: :attic(family),
       parts: [2, 1, 1, 1].map(wear => Part { original_of: heirloom.name, wear }),
-      owners: eldest.parents,
+      remembered_owners: eldest.parents,
       scoring_owners: eldest.parents,
     }
 
@@ -113,7 +118,7 @@ pub fn Referee.judge_ending(self, game: Game) {
   ending = views.prompt(game, "Alder")
   for sled in game.sleds { expect ending.has("~~~ The story of {sled.name} ~~~") }
   expect ending.filter(line => line.starts_with("It remembers"))
-    == @sleds.map((_, entry) => "It remembers {entry.owners.join(", ")}.")
+    == @sleds.map((_, entry) => "It remembers {entry.remembered_owners.join(", ")}.")
 
   best = @ribbons.keys().map(family => @score(family)[3]).max()
   winners = @ribbons.keys().filter(family => @score(family)[3] == best)
@@ -152,7 +157,7 @@ fn Referee.turn_back(edit self, family: Name) {
   @coins[family] = page.coins
   for name, edit entry in @sleds {
     if entry.keeper.family() == family {
-      entry = Entry { ..page.sleds[name], owners: entry.owners }
+      entry = Entry { ..page.sleds[name], remembered_owners: entry.remembered_owners }
     }
   }
 }

@@ -9,7 +9,10 @@ spec fn has_same_merits(before: Game, after: Game) -> Bool {
 spec fn merits_after_job(sled: Sled, job: Job) -> Merits {
   was = merits(sled)
   match job {
-    :fetch(name, child) if sled.name == name => Merits { ..was, owners: was.owners + [child] }
+    :fetch(name, child) if sled.name == name => Merits {
+      ..was,
+      scoring_owners: was.scoring_owners + [child],
+    }
     else => was
   }
 }
@@ -19,7 +22,7 @@ spec fn merits_after_undo(sled: Sled, job: Job) -> Merits {
   match job {
     :fetch(name, _) if sled.name == name => Merits {
       ..was,
-      owners: was.owners[..max(was.owners.size - 1, 0)],
+      scoring_owners: was.scoring_owners[..max(was.scoring_owners.size - 1, 0)],
     }
     else => was
   }

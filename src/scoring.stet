@@ -3,8 +3,9 @@ import ./game { Game, generation_of }
 import ./names { Name }
 import ./sleds { Memory, Sled, Slot }
 
-// Everyone who has owned the sled, in order. Marrying doesn't make someone a new owner.
-pub fn owners(sled: Sled) -> List<Name> {
+// Everyone who has owned the sled, in order, even by a fetch that was taken back. Marrying doesn't
+// make someone a new owner.
+pub fn remembered_owners(sled: Sled) -> List<Name> {
   claim names.are_distinct(result)
   claim every name: Name {
     result.has(name) == any memory in sled.story {
@@ -22,8 +23,8 @@ pub fn owners(sled: Sled) -> List<Name> {
 
 // Who was given the sled each time, in order, but for any fetch that was taken back. The sled
 // remembers that child too, but they don't score.
-fn lasting_owners(sled: Sled) -> List<Name> {
-  claim result == lasting_owners_in(sled.story)
+fn scoring_owners(sled: Sled) -> List<Name> {
+  claim result == scoring_owners_in(sled.story)
 
   var found = List<Name>()
   for memory in sled.story {
@@ -37,9 +38,9 @@ fn lasting_owners(sled: Sled) -> List<Name> {
   found
 }
 
-spec fn lasting_owners_in(story: [Memory]) -> [Name] {
+spec fn scoring_owners_in(story: [Memory]) -> [Name] {
   latest = story.last() else return []
-  earlier = lasting_owners_in(story[..story.size - 1])
+  earlier = scoring_owners_in(story[..story.size - 1])
   match latest.event {
     :passed(:owner(name, _), _) => earlier + [name]
     :passed(_, :put_back) => earlier[..max(earlier.size - 1, 0)]
@@ -47,7 +48,12 @@ spec fn lasting_owners_in(story: [Memory]) -> [Name] {
   }
 }
 
-pub data Appraisal { owners: Int, from_parents: Int, originals: Int, generations_raced: Int }
+pub data Appraisal {
+  scoring_owners: Int,
+  from_parents: Int,
+  originals: Int,
+  generations_raced: Int,
+}
 
 pub fn appraise(sled: Sled) -> Appraisal {
   // A sled that has never raced scores nothing for its parts.
@@ -55,7 +61,7 @@ pub fn appraise(sled: Sled) -> Appraisal {
 
   races = sled.story.filter(memory => memory.event is :raced(..))
   Appraisal {
-    owners: Set.of(lasting_owners(sled)).size,
+    scoring_owners: Set.of(scoring_owners(sled)).size,
     from_parents: sled.story.count(memory => {
       memory.event is :passed(_, :by_will(true) | :by_kinship(true))
     }),
@@ -65,11 +71,11 @@ pub fn appraise(sled: Sled) -> Appraisal {
 }
 
 // All that scores in a sled's story.
-pub spec data Merits { owners: [Name], races: [Memory], from_parents: Int }
+pub spec data Merits { scoring_owners: [Name], races: [Memory], from_parents: Int }
 
 pub spec fn merits(sled: Sled) -> Merits {
   Merits {
-    owners: lasting_owners_in(sled.story),
+    scoring_owners: scoring_owners_in(sled.story),
     races: sled.story.filter(memory => memory.event is :raced(..)),
     from_parents: sled.story.count(memory => {
       memory.event is :passed(_, :by_will(true) | :by_kinship(true))
@@ -84,7 +90,7 @@ pub proof fn same_merits_score_the_same(first: Sled, second: Sled) {
   claim appraise(first) == appraise(second)
 }
 
-pub fn Appraisal.history_points(self) -> Int { @owners + @from_parents }
+pub fn Appraisal.history_points(self) -> Int { @scoring_owners + @from_parents }
 
 // Original parts count only as far as their sled has raced, or the best would be one never ridden.
 pub fn Appraisal.part_points(self) -> Int { @originals * @generations_raced }
@@ -105,7 +111,7 @@ pub fn standings(game: Game) -> List<Score> {
     appraisals =
       game.sleds.filter(sled => sled.keeper.family() == score.family).map(sled => appraise(sled))
     game.families.any(family => family.name == score.family and family.ribbons == score.ribbons)
-      and score.history == appraisals.sum(worth => worth.owners + worth.from_parents)
+      and score.history == appraisals.sum(worth => worth.scoring_owners + worth.from_parents)
       and score.parts == appraisals.sum(worth => worth.originals * worth.generations_raced)
   }
 

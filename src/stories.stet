@@ -13,8 +13,8 @@ pub fn tell(sled: Sled) -> List<Text> {
 
   worth = scoring.appraise(sled)
   lines + [
-    "It remembers {scoring.owners(sled).join(", ")}.",
-    "History {worth.history_points()}: {worth.owners.with_noun("owner", "owners")}, "
+    "It remembers {scoring.remembered_owners(sled).join(", ")}.",
+    "History {worth.history_points()}: {worth.scoring_owners.with_noun("owner", "owners")}, "
       + "and {worth.from_parents} from parent to child.",
     "Parts {worth.part_points()}: {worth.originals} original and whole, "
       + "times {worth.generations_raced.with_noun("generation", "generations")} of racing.",
