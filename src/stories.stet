@@ -25,13 +25,8 @@ pub fn tell(sled: Sled) -> List<Text> {
 fn describe_year(events: [Event]) -> List<Text> {
   var sentences = List<Text>()
   for run in events.chunks_by(event => event is :mended(_)) {
-    mended = Slot.all.filter_map(slot => mended_part(run, slot))
-    if mended.size > 1 {
-      sentences.push(
-        "Its {mended[..mended.size - 1].join(", ")} and {mended[mended.size - 1]} were mended"
-      )
-    } else if mended.size == 1 and run.size > 1 {
-      sentences.push("{describe(run[0])} {times(run.size)}")
+    if run[0] is :mended(_) {
+      sentences.push(describe_mending(run))
     } else {
       sentences.append(run.map(event => describe(event)))
     }
@@ -40,13 +35,19 @@ fn describe_year(events: [Event]) -> List<Text> {
   sentences
 }
 
-// Names a part in a list of those that were mended. Returns none if it wasn't.
-fn mended_part(run: [Event], slot: Slot) -> Text? {
-  match run.count(event => event == :mended(slot)) {
-    0 => none
-    1 => slot.title
-    count => "{slot.title} ({times(count)})"
+fn describe_mending(mends: [Event]) -> Text {
+  slots = Slot.all.filter(slot => mends.has(:mended(slot)))
+  if slots[..] is [slot] {
+    how_often: Text = if mends.size == 1 { "" } else { " {times(mends.size)}" }
+    return "Its {slot.title} was mended{how_often}"
   }
+
+  parts = slots.map(slot => listed_part(slot, mends.count(mend => mend == :mended(slot))))
+  "Its {parts[..parts.size - 1].join(", ")} and {parts[parts.size - 1]} were mended"
+}
+
+fn listed_part(slot: Slot, mend_count: Int) -> Text {
+  if mend_count == 1 { slot.title } else { "{slot.title} ({times(mend_count)})" }
 }
 
 fn times(count: Int) -> Text {
@@ -59,7 +60,7 @@ fn describe(event: Event) -> Text {
     :raced(rider, 1) => "{rider} rode it to victory"
     :raced(rider, place) => "{rider} brought it in {ordinal(place)}"
     :broke(slot) => "Its {slot.title} broke on the hill"
-    :mended(slot) => "Its {slot.title} was mended"
+    :mended(_) => describe_mending([event])
     :replaced(slot) => "It was given a new {slot.title}"
     :swapped(slot, other) => "It traded {slot.title}s with {other}"
     :restored(slot) => "On second thoughts, the last repair to its {slot.title} was taken back"
