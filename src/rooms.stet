@@ -311,19 +311,23 @@ fn Room.start(edit self, edit turn: Turn) {
 }
 
 fn Room.play(edit self, family: Name, move: Move, edit turn: Turn) -> List<Text> {
-  // If the move is refused, the caller discards this along with the rest.
-  if move.is_final() { start_recap(edit @seats, family, @news_count) }
-
   edit game = @started_game()
   step = game.step
   var reply = game.play(family, move, edit turn)
   if game.step == step and not game.must_choose(family) { reply.push(views.waiting_line(game)) }
+  if move.is_final() { @start_recap(family) }
   reply
 }
 
-fn start_recap(edit seats: [Seat], family: Name, line: Int) {
-  for edit seat in seats {
-    if seat.family == family { seat.recap_from = line }
+// A command's news isn't counted until the room is saved, so the recap starts with that news.
+fn Room.start_recap(edit self, family: Name) {
+  claim identical(self, Room { ..old self, seats: @seats }) and @seats.size == (old @seats).size
+  claim every at, was in old @seats {
+    @seats[at] == if was.family == family { Seat { ..was, recap_from: @news_count } } else { was }
+  }
+
+  for edit seat in @seats {
+    if seat.family == family { seat.recap_from = @news_count }
   }
 }
 
