@@ -23,6 +23,8 @@ pub fn Game.make_away(edit self, families: [Name], edit turn: Turn) {
 }
 
 fn Family.go_away(edit self, edit turn: Turn) {
+  claim self == Family { ..old self, is_away: true }
+
   if @is_away { return }
   @is_away = true
   turn.announce("The {@name} family is away.")
@@ -48,6 +50,8 @@ pub fn Game.return_control(edit self, family: Name, edit turn: Turn) {
 }
 
 fn Family.regain_control(edit self, edit turn: Turn) {
+  claim self == Family { ..old self, is_away: false, is_on_autoplay: false }
+
   if not @is_away { return }
   self = Family { ..self, is_away: false, is_on_autoplay: false }
   turn.announce("The {@name} family is back.")
